@@ -1,0 +1,33 @@
+// Planets, tools and stocks that the tests share.
+import ./goods { Material, Model, Wear }
+import ./planet { Planet }
+import ./stock { Stock, Tool }
+
+pub const gentle = Planet {
+  resources: [:clay_banks, :peat_moor, :herds, :native_copper, :bog_iron],
+}
+
+// This one has no copper, and nearly everything on it takes a saw.
+pub const harsh = Planet { resources: [:soapstone, :coal_seam, :waterfall, :black_sand] }
+
+pub fn made(model: Model) -> Tool { Tool { model, left: model.life } }
+pub fn worn(model: Model, left: Wear) -> Tool { Tool { model, left } }
+pub fn shipped(model: Model, left: Wear) -> Tool { Tool { model, left, is_from_ship: true } }
+
+pub fn stock_of(planet: Planet, tools: [Tool], goods: [(Size, Material)] = []) -> Stock {
+  var stock = Stock(planet, tools)
+  for (count, material) in goods { stock.add(count, material) }
+  stock
+}
+
+pub type Few = Int where 1 <= it <= 8
+
+// What a generated stock is made from. Its numbers are small, so that things run out.
+pub data Sample { seed: u64, tools: List<(Model, Few, Bool)>, goods: List<(Few, Material)> }
+
+pub fn Sample.stock(self) -> Stock {
+  tools = @tools.map(((model, left, is_from_ship)) => Tool { model, left, is_from_ship })
+  var stock = Stock(Planet.from_seed(@seed), tools)
+  for (count, material) in @goods { stock.add(count, material) }
+  stock
+}

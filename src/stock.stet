@@ -1,0 +1,210 @@
+// What a colony has to work with, and what a job does to it. The player's jobs and the adviser's
+// chains both go through Stock.run.
+import ./goods { Kind, Material, Model, Resource, Wear }
+import ./planet { Planet }
+import ./recipes { Amount, Need, Recipe }
+
+// A tool breaks, and is thrown away, when it has no wear left to give.
+pub data Tool { model: Model, left: Wear, is_from_ship: Bool = false }
+
+pub fn Tool.serves(self, need: Need) -> Bool {
+  @model.kind == need.kind and @model.quality >= need.quality and @left >= need.wear
+}
+
+// One tool's part in a job. `tool` is how it was before.
+pub data Use { tool: Tool, wear: Wear }
+
+pub fn Use.is_breakage(self) -> Bool { @wear == @tool.left }
+
+// Something that a job needs and the colony doesn't have.
+pub type Lack = site(Resource) | material(Amount) | tool(Need)
+
+const material_count = Material.all.size
+
+pub type Stock {
+  pub readonly planet: Planet,
+  amounts: [Size; material_count],
+  pub readonly tools: List<Tool>,
+}
+
+pub fn Stock.new(take planet: Planet, take tools: List<Tool>) -> Stock {
+  Stock { planet, amounts: [0; material_count], tools }
+}
+
+pub fn Stock.amount(self, material: Material) -> Size { @amounts[Int(material)] }
+
+pub fn Stock.add(edit self, count: Size, material: Material) { @amounts[Int(material)] += count }
+
+pub fn Stock.remove(edit self, count: Size, material: Material) {
+  require count <= @amount(material)
+
+  @amounts[Int(material)] -= count
+}
+
+// Returns all that stands in the way of a job: its site, then its materials, then its tools.
+pub fn Stock.lacks(self, recipe: Recipe) -> List<Lack> {
+  claim result.is_empty() == is_equipped(self, recipe)
+
+  var lacks = List<Lack>()
+  if recipe.site is some(site) and not @planet.allows(recipe) { lacks.push(:site(site)) }
+  for input in recipe.inputs {
+    if @amount(input.material) < input.count { lacks.push(:material(input)) }
+  }
+
+  for need in recipe.needs {
+    if not @tools.any(tool => tool.serves(need)) { lacks.push(:tool(need)) }
+  }
+
+  lacks
+}
+
+pub data Unequipped { lacks: List<Lack> }
+
+// Does one job, and returns the tools that it used.
+pub fn Stock.run(edit self, recipe: Recipe) -> List<Use> {
+  // A job runs if, and only if, it has its site, its materials and its tools.
+  claim succeeds == is_equipped(old self, recipe)
+  claim if fails { identical(self, old self) }
+  claim @planet == old @planet
+
+  // It takes and gives exactly the stated materials.
+  claim if succeeds {
+    every material: Material {
+      @amount(material)
+        == (old self).amount(material) - taken(recipe, material) + given(recipe, material)
+    }
+  }
+
+  // It takes exactly the stated wear.
+  claim if succeeds {
+    every kind: Kind {
+      life(@tools, kind) == life(old @tools, kind) - worn(recipe.needs, kind) + gained(recipe, kind)
+    }
+  }
+
+  // The wear falls on tools that the colony had, and that were good enough.
+  claim if succeeds {
+    result.size == recipe.needs.size
+      and every at, need in recipe.needs { is_taken_from(result[at], need, old @tools) }
+  }
+
+  // No tool is mended, and the only new one is the recipe's.
+  claim every tool in @tools {
+    is_kept(tool, old @tools) or recipe.product == :tool(tool.model)
+  }
+
+  // However the job goes, the colony never leaps a grade.
+  claim every tool in @tools {
+    any earlier in old @tools { tool.model.quality <= earlier.model.quality + 1 }
+  }
+
+  lacks = @lacks(recipe)
+  if not lacks.is_empty() { fail Unequipped { lacks } }
+
+  for input in recipe.inputs { @remove(input.count, input.material) }
+  var used = List<Use>()
+  for at, need in recipe.needs {
+    invariant every kind: Kind {
+      life(@tools, kind) == life(old @tools, kind) - worn(recipe.needs[..at], kind)
+    }
+
+    invariant every later in recipe.needs[at..] {
+      any tool in @tools { is_fit(tool, later) }
+    }
+
+    invariant every tool in @tools { is_kept(tool, old @tools) }
+    invariant used.size == at
+      and every i in 0..at { is_taken_from(used[i], recipe.needs[i], old @tools) }
+
+    used.push(wear_down(edit @tools, need))
+  }
+
+  match recipe.product {
+    :goods(count, material) => @add(count, material)
+    :tool(model) => @tools.push(Tool { model, left: model.life })
+  }
+
+  used
+}
+
+// Workers spare the ship's tools if they can. After that, they take the crudest tool that will do,
+// and then the most worn.
+fn choose_tool(tools: [Tool], need: Need) -> Size? {
+  claim if result is some(at) { at < tools.size and tools[at].serves(need) }
+  claim (result is none) == tools.all(tool => not tool.serves(need))
+
+  at = try tools.find_min_by(
+    tool => (not tool.serves(need), tool.is_from_ship, tool.model.quality, tool.left)
+  )
+  if tools[at].serves(need) { at } else { none }
+}
+
+fn wear_down(edit tools: List<Tool>, need: Need) -> Use {
+  proved require any tool in tools { is_fit(tool, need) }
+
+  // One tool that's good enough loses the stated wear, and breaks if that was all it had. The
+  // others are untouched.
+  claim result.wear == need.wear and is_fit(result.tool, need)
+  claim any at in 0..(old tools).size {
+    (old tools)[at] == result.tool
+      and if result.tool.left == need.wear {
+        tools == (old tools)[..at] + (old tools)[at + 1..]
+      } else {
+        tools
+          == (old tools)[..at]
+            + [Tool { ..result.tool, left: result.tool.left - need.wear }]
+            + (old tools)[at + 1..]
+      }
+  }
+
+  claim every kind: Kind {
+    life(tools, kind) == life(old tools, kind) - if kind == need.kind { need.wear } else { 0 }
+  }
+
+  at = choose_tool(tools, need) else panic("a tool serves the need")
+  tool = tools[at]
+  if tool.left == need.wear { _ = tools.remove(at) } else { tools[at].left -= need.wear }
+  Use { tool, wear: need.wear }
+}
+
+pub spec fn is_fit(tool: Tool, need: Need) -> Bool {
+  tool.model.kind == need.kind and tool.model.quality >= need.quality and tool.left >= need.wear
+}
+
+pub spec fn is_equipped(stock: Stock, recipe: Recipe) -> Bool {
+  (if recipe.site is some(site) { stock.planet.resources.has(site) } else { true })
+    and every input in recipe.inputs { stock.amount(input.material) >= input.count }
+    and every need in recipe.needs {
+      any tool in stock.tools { is_fit(tool, need) }
+    }
+}
+
+spec fn taken(recipe: Recipe, material: Material) -> Int {
+  recipe.inputs.sum(input => if input.material == material { input.count } else { 0 })
+}
+
+spec fn given(recipe: Recipe, material: Material) -> Int {
+  if recipe.product is :goods(count, made) and made == material { count } else { 0 }
+}
+
+// The wear that all the tools of one kind have left.
+spec fn life(tools: [Tool], kind: Kind) -> Int {
+  tools.sum(tool => if tool.model.kind == kind { tool.left } else { 0 })
+}
+
+spec fn worn(needs: [Need], kind: Kind) -> Int {
+  needs.sum(need => if need.kind == kind { need.wear } else { 0 })
+}
+
+spec fn gained(recipe: Recipe, kind: Kind) -> Int {
+  if recipe.product is :tool(model) and model.kind == kind { model.life } else { 0 }
+}
+
+spec fn is_taken_from(use: Use, need: Need, tools: [Tool]) -> Bool {
+  use.wear == need.wear and is_fit(use.tool, need) and is_kept(use.tool, tools)
+}
+
+// Whether this could be one of the earlier tools, perhaps more worn.
+pub spec fn is_kept(tool: Tool, earlier: [Tool]) -> Bool {
+  any was in earlier { was.model == tool.model and was.left >= tool.left }
+}
