@@ -65,3 +65,16 @@ pub const essentials: List<Model> = [:iron_axe, :iron_spade, :iron_hammer, :iron
 claim every model: Model { essentials.has(model) == (model.quality == 3) }
 
 pub fn Model.title(self) -> Text { @name.replace("_", " ") }
+
+// Anything that a recipe can make.
+pub type Item = material(Material) | tool(Model)
+
+pub const items: List<Item> =
+  Material.all.map(material => Item.material(material)) + Model.all.map(model => Item.tool(model))
+
+pub fn Item.title(self) -> Text {
+  match self {
+    :material(material) => material.name
+    :tool(model) => model.title()
+  }
+}

@@ -1,5 +1,5 @@
 // The recipe book. One job is one worker following one recipe for a season.
-import ./goods { Kind, Material, Model, Quality, Resource, Wear }
+import ./goods { Item, Kind, Material, Model, Quality, Resource, Wear }
 
 pub type Count = Int where 1 <= it <= 99
 
@@ -80,3 +80,10 @@ claim every recipe: Recipe {
 
 // This is what the player types to order the job.
 pub fn Recipe.title(self) -> Text { @name.replace("_", " ") }
+
+pub fn Recipe.item(self) -> Item {
+  match @product {
+    :goods(_, material) => :material(material)
+    :tool(model) => :tool(model)
+  }
+}

@@ -65,33 +65,7 @@ pub fn Stock.run(edit self, recipe: Recipe) -> List<Use> {
   // A job runs if, and only if, it has its site, its materials and its tools.
   claim succeeds == is_equipped(old self, recipe)
   claim if fails { identical(self, old self) }
-  claim @planet == old @planet
-
-  // It takes and gives exactly the stated materials.
-  claim if succeeds {
-    every material: Material {
-      @amount(material)
-        == (old self).amount(material) - taken(recipe, material) + given(recipe, material)
-    }
-  }
-
-  // It takes exactly the stated wear.
-  claim if succeeds {
-    every kind: Kind {
-      life(@tools, kind) == life(old @tools, kind) - worn(recipe.needs, kind) + gained(recipe, kind)
-    }
-  }
-
-  // The wear falls on tools that the colony had, and that were good enough.
-  claim if succeeds {
-    result.size == recipe.needs.size
-      and every at, need in recipe.needs { is_taken_from(result[at], need, old @tools) }
-  }
-
-  // No tool is mended, and the only new one is the recipe's.
-  claim every tool in @tools {
-    is_kept(tool, old @tools) or recipe.product == :tool(tool.model)
-  }
+  claim if succeeds { is_job(old self, recipe, result, self) }
 
   // However the job goes, the colony never leaps a grade.
   claim every tool in @tools {
@@ -101,7 +75,7 @@ pub fn Stock.run(edit self, recipe: Recipe) -> List<Use> {
   lacks = @lacks(recipe)
   if not lacks.is_empty() { fail Unequipped { lacks } }
 
-  for input in recipe.inputs { @remove(input.count, input.material) }
+  @consume(recipe)
   var used = List<Use>()
   for at, need in recipe.needs {
     invariant every kind: Kind {
@@ -125,6 +99,21 @@ pub fn Stock.run(edit self, recipe: Recipe) -> List<Use> {
   }
 
   used
+}
+
+fn Stock.consume(edit self, recipe: Recipe) {
+  claim @planet == old @planet and @tools == old @tools
+  claim every material: Material {
+    @amount(material) == (old self).amount(material) - taken(recipe.inputs, material)
+  }
+
+  for at, input in recipe.inputs {
+    invariant every material: Material {
+      @amount(material) == (old self).amount(material) - taken(recipe.inputs[..at], material)
+    }
+
+    @remove(input.count, input.material)
+  }
 }
 
 // Workers spare the ship's tools if they can. After that, they take the crudest tool that will do,
@@ -179,8 +168,31 @@ pub spec fn is_equipped(stock: Stock, recipe: Recipe) -> Bool {
     }
 }
 
-spec fn taken(recipe: Recipe, material: Material) -> Int {
-  recipe.inputs.sum(input => if input.material == material { input.count } else { 0 })
+// What it means for one job to turn the stock `before` into the stock `after`.
+pub spec fn is_job(before: Stock, recipe: Recipe, used: [Use], after: Stock) -> Bool {
+  is_equipped(before, recipe)
+    and after.planet == before.planet
+    // It takes and gives exactly the stated materials.
+    and every material: Material {
+      after.amount(material)
+        == before.amount(material) - taken(recipe.inputs, material) + given(recipe, material)
+    }
+    // It takes exactly the stated wear.
+    and every kind: Kind {
+      life(after.tools, kind)
+        == life(before.tools, kind) - worn(recipe.needs, kind) + gained(recipe, kind)
+    }
+    // The wear falls on tools that the colony had, and that were good enough.
+    and used.size == recipe.needs.size
+    and every at, need in recipe.needs { is_taken_from(used[at], need, before.tools) }
+    // No tool is mended, and the only new one is the recipe's.
+    and every tool in after.tools {
+      is_kept(tool, before.tools) or recipe.product == :tool(tool.model)
+    }
+}
+
+spec fn taken(inputs: [Amount], material: Material) -> Int {
+  inputs.sum(input => if input.material == material { input.count } else { 0 })
 }
 
 spec fn given(recipe: Recipe, material: Material) -> Int {
@@ -206,5 +218,7 @@ spec fn is_taken_from(use: Use, need: Need, tools: [Tool]) -> Bool {
 
 // Whether this could be one of the earlier tools, perhaps more worn.
 pub spec fn is_kept(tool: Tool, earlier: [Tool]) -> Bool {
-  any was in earlier { was.model == tool.model and was.left >= tool.left }
+  any was in earlier {
+    was.model == tool.model and was.is_from_ship == tool.is_from_ship and was.left >= tool.left
+  }
 }

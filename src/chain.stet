@@ -1,0 +1,42 @@
+// Chains of recipes, which are the adviser's evidence. The only way to get a Chain is to try its
+// jobs, in order, on a copy of the stock.
+import ./goods { Item }
+import ./recipes { Recipe }
+import ./stock { Stock, Use, is_job }
+
+pub data Step { recipe: Recipe, used: List<Use> }
+
+// `stocks` holds the stock before each step, and then the one after the last.
+pub type Chain { pub readonly steps: List<Step>, pub readonly stocks: List<Stock> }
+  claim @stocks.size == @steps.size + 1
+  // Each job has what it needs, out of what the jobs before it have left.
+  claim every at, step in @steps { is_job(@stocks[at], step.recipe, step.used, @stocks[at + 1]) }
+
+// Returns none if one of the jobs can't run when its turn comes.
+pub fn Chain.rehearse(start: Stock, recipes: [Recipe]) -> Chain? {
+  claim if result is some(chain) {
+    chain.stocks[0] == start
+      and chain.steps.size == recipes.size
+      and every at, step in chain.steps { step.recipe == recipes[at] }
+  }
+
+  var steps = List<Step>(), stocks: List<Stock> = [start]
+  for done, recipe in recipes {
+    invariant steps.size == done and stocks.size == done + 1 and stocks[0] == start
+    invariant every at, step in steps { step.recipe == recipes[at] }
+    invariant every at, step in steps { is_job(stocks[at], step.recipe, step.used, stocks[at + 1]) }
+
+    var stock = stocks[done]
+    used = stock.run(recipe) catch _ { return none }
+    steps.push(Step { recipe, used })
+    stocks.push(stock)
+  }
+
+  Chain { steps, stocks }
+}
+
+pub fn Chain.makes(self, item: Item) -> Bool { @steps.any(step => step.recipe.item() == item) }
+
+pub fn Chain.leans_on_ship(self) -> Bool {
+  @steps.any(step => step.used.any(use => use.tool.is_from_ship))
+}
