@@ -87,3 +87,10 @@ pub fn Recipe.item(self) -> Item {
     :tool(model) => :tool(model)
   }
 }
+
+pub fn Recipe.gives(self, material: Material) -> Bool { @item() == :material(material) }
+
+// Whether this makes a tool that's good enough for the need.
+pub fn Recipe.equips(self, need: Need) -> Bool {
+  @product is :tool(model) and model.kind == need.kind and model.quality >= need.quality
+}

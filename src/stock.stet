@@ -19,6 +19,14 @@ pub fn Use.is_breakage(self) -> Bool { @wear == @tool.left }
 // Something that a job needs and the colony doesn't have.
 pub type Lack = site(Resource) | material(Amount) | tool(Need)
 
+pub fn Lack.is_met_by(self, maker: Recipe) -> Bool {
+  match self {
+    :site(_) => false
+    :material(input) => maker.gives(input.material)
+    :tool(need) => maker.equips(need)
+  }
+}
+
 const material_count = Material.all.size
 
 pub type Stock {

@@ -1,0 +1,106 @@
+// What is lost for good. This errs on the side of hope: it supposes that tools never wear and that
+// materials are never used up. So whatever is out of reach here is out of reach of every chain.
+import ./chain { Chain }
+import ./goods { Item, Material }
+import ./recipes { Amount, Need, Recipe }
+import ./stock { Lack, Stock, Use, is_job, is_kept }
+
+// `open` holds every recipe that some chain from `stock` might run.
+pub type Reach { pub readonly stock: Stock, pub readonly open: List<Recipe> }
+  claim every recipe: Recipe {
+    if might_run(@stock, @open, recipe) { @open.has(recipe) }
+  }
+
+pub fn Reach.new(stock: Stock) -> Reach {
+  claim result.stock == stock
+
+  var open = List<Recipe>()
+  loop {
+    opened = Recipe.all.filter(recipe => not open.has(recipe) and might_run(stock, open, recipe))
+    if opened.is_empty() { return Reach { stock, open } }
+    open.extend(opened)
+  }
+}
+
+fn might_run(stock: Stock, open: [Recipe], recipe: Recipe) -> Bool {
+  stock.planet.allows(recipe)
+    and recipe.inputs.all(input => might_get(stock, open, input))
+    and recipe.needs.all(need => might_meet(stock, open, need))
+}
+
+fn might_get(stock: Stock, open: [Recipe], input: Amount) -> Bool {
+  stock.amount(input.material) >= input.count or open.any(maker => maker.gives(input.material))
+}
+
+fn might_meet(stock: Stock, open: [Recipe], need: Need) -> Bool {
+  stock.tools.any(tool => tool.serves(need)) or open.any(maker => maker.equips(need))
+}
+
+// Whether the colony can never make any more of this.
+pub fn Reach.is_lost(self, item: Item) -> Bool { not @open.any(recipe => recipe.item() == item) }
+
+// One link in the story of a loss: the recipe can never have this.
+pub data Obstacle { recipe: Recipe, lack: Lack }
+
+// Follows a lost item back through what it needs, until the trail goes in a circle or comes to
+// something that the planet doesn't offer. It's empty if the item itself has no recipe here.
+pub fn Reach.trace(self, item: Item) -> List<Obstacle> {
+  require @is_lost(item)
+
+  book = @stock.planet.recipes()
+  var trail = List<Obstacle>(), makers = book.filter(recipe => recipe.item() == item)
+  while makers is [recipe, ..] and not trail.any(earlier => earlier.recipe == recipe) {
+    lack = @lasting_lack(recipe) else panic("a recipe that's out of reach lacks something")
+    trail.push(Obstacle { recipe, lack })
+    makers = book.filter(maker => lack.is_met_by(maker))
+  }
+
+  trail
+}
+
+fn Reach.lasting_lack(self, recipe: Recipe) -> Lack? {
+  @stock.lacks(recipe).last_where(lack => not @open.any(maker => lack.is_met_by(maker)))
+}
+
+// No chain of recipes, however long, makes something that's called lost.
+pub proof fn lost_means_lost(reach: Reach, chain: Chain, item: Item) {
+  require chain.stocks[0] == reach.stock, reach.is_lost(item)
+  claim not chain.makes(item)
+
+  stays_within(reach, chain, chain.steps.size)
+}
+
+// Whether all that's in a later stock was there at the start, or comes from an open recipe.
+spec fn is_within(reach: Reach, later: Stock) -> Bool {
+  later.planet == reach.stock.planet
+    and every material: Material {
+      later.amount(material) <= reach.stock.amount(material)
+        or any maker in reach.open { maker.gives(material) }
+    }
+    and every tool in later.tools {
+      is_kept(tool, reach.stock.tools)
+        or any maker in reach.open { maker.product == :tool(tool.model) }
+    }
+}
+
+proof fn stays_within(reach: Reach, chain: Chain, done: Int) {
+  require chain.stocks[0] == reach.stock, 0 <= done <= chain.steps.size
+  claim is_within(reach, chain.stocks[done])
+  claim every at in 0..done { reach.open.has(chain.steps[at].recipe) }
+
+  if done > 0 {
+    stays_within(reach, chain, done - 1)
+    step = chain.steps[done - 1]
+    job_stays_within(reach, chain.stocks[done - 1], step.recipe, step.used, chain.stocks[done])
+  }
+}
+
+proof fn job_stays_within(reach: Reach, before: Stock, recipe: Recipe, used: [Use], after: Stock) {
+  require is_within(reach, before), is_job(before, recipe, used, after)
+  claim reach.open.has(recipe)
+  claim is_within(reach, after)
+
+  prove every input in recipe.inputs { might_get(reach.stock, reach.open, input) }
+  prove every need in recipe.needs { might_meet(reach.stock, reach.open, need) }
+  prove might_run(reach.stock, reach.open, recipe)
+}

@@ -1,0 +1,39 @@
+import ./goods { items }
+import ./samples { Sample, gentle, harsh, made, shipped, stock_of }
+
+fn lost_items(stock: Stock) -> List<Text> {
+  reach = Reach(stock)
+  items.filter(item => reach.is_lost(item)).map(item => item.title())
+}
+
+test "with an axe and a saw, only what the planet lacks is out of reach" {
+  expect lost_items(stock_of(gentle, [made(:stone_axe), shipped(:iron_saw, 1)]))
+    == ["reeds", "malachite"]
+}
+
+test "with no tools, everything is lost" {
+  expect lost_items(stock_of(gentle, [], [(50, :timber), (50, :stone)])).size == items.size
+}
+
+test "with no saw, a forge depends on having enough planks for bellows" {
+  expect not lost_items(stock_of(gentle, [made(:stone_axe)], [(3, :planks)])).has("forge")
+  expect lost_items(stock_of(gentle, [made(:stone_axe)], [(2, :planks)])).has("forge")
+}
+
+test "the trail from a lost saw goes around the loop" {
+  trail = Reach(stock_of(gentle, [made(:stone_axe)])).trace(:material(:planks))
+  expect trail.map(obstacle => obstacle.recipe)
+    == [:saw_planks, :copper_saw, :copper_hammer, :furnace, :hide_bellows]
+  expect trail.last()?.lack == :material(Amount { count: 3, material: :planks })
+}
+
+test "there's no trail to what a planet never had" {
+  expect Reach(stock_of(harsh, [made(:stone_axe)])).trace(:material(:copper)).is_empty()
+}
+
+test "every link of a trail is something that the colony lacks" (sample: Sample) {
+  reach = Reach(sample.stock())
+  for item in items.filter(item => reach.is_lost(item)) {
+    expect reach.trace(item).all(link => reach.stock.lacks(link.recipe).has(link.lack))
+  }
+}
