@@ -31,3 +31,10 @@ pub fn Sample.stock(self) -> Stock {
   for (count, material) in @goods { stock.add(count, material) }
   stock
 }
+
+// planet.tests shows that these seeds are enough.
+pub fn every_planet() -> List<Planet> {
+  var planets = List<Planet>()
+  for seed in 0..2000 { planets.push_unique(Planet.from_seed(u64(seed))) }
+  planets
+}
