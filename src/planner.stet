@@ -63,7 +63,7 @@ fn Attempt.do_any(edit self, recipes: [Recipe]) -> Bool {
   (stock, done) = (@stock, @jobs.size)
   for recipe in recipes {
     if @do_job(recipe) { return true }
-    @stock = stock
+    @stock = copy stock
     @jobs.truncate(done)
   }
 

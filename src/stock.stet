@@ -1,6 +1,6 @@
 // What a colony has to work with, and what a job does to it. The player's jobs and the adviser's
 // chains both go through Stock.run.
-import ./goods { Kind, Material, Model, Resource, Wear }
+import ./goods { Item, Kind, Material, Model, Resource, Wear }
 import ./planet { Planet }
 import ./recipes { Amount, Need, Recipe }
 
@@ -40,6 +40,17 @@ pub fn Stock.new(take planet: Planet, take tools: List<Tool>) -> Stock {
 }
 
 pub fn Stock.amount(self, material: Material) -> Size { @amounts[Int(material)] }
+
+pub fn Stock.has(self, item: Item) -> Bool {
+  match item {
+    :material(material) => @amount(material) > 0
+    :tool(model) => @tools.any(tool => tool.model == model)
+  }
+}
+
+pub fn Stock.without_ship_tools(self) -> Stock {
+  Stock { ..self, tools: @tools.filter(tool => not tool.is_from_ship) }
+}
 
 pub fn Stock.add(edit self, count: Size, material: Material) { @amounts[Int(material)] += count }
 

@@ -1,0 +1,80 @@
+// What the adviser concludes about a colony's stock.
+import ./chain { Chain }
+import ./goods { Item, Model, essentials }
+import ./planner
+import ./reach { Reach, lost_means_lost }
+import ./stock { Stock }
+
+pub type Verdict =
+  | replaceable(Chain)   // The colony has it, and can make more without the ship's tools.
+  | within_reach(Chain)  // It can be made, but it would be the first, or take the ship's tools.
+  | in_doubt             // No chain was found, and none was ruled out.
+  | lost
+
+pub fn judge(stock: Stock, item: Item) -> Verdict {
+  claim if result is :replaceable(chain) | :within_reach(chain) {
+    chain.stocks[0] == stock and chain.makes(item)
+  }
+
+  claim if result is :replaceable(chain) { stock.has(item) and not chain.leans_on_ship() }
+
+  // The player is never told to give up on something that could still be made.
+  claim if result is :lost {
+    every chain: Chain {
+      if chain.stocks[0] == stock { not chain.makes(item) }
+    }
+  }
+
+  reach = Reach(stock)
+  if reach.is_lost(item) {
+    prove every chain: Chain {
+      if chain.stocks[0] == stock { not chain.makes(item) }
+    } by {
+      if chain.stocks[0] == stock { lost_means_lost(reach, chain, item) }
+    }
+
+    return :lost
+  }
+
+  chain = home_chain(stock, [item]) else find_chain(stock, reach, [item]) else return :in_doubt
+  if stock.has(item) and not chain.leans_on_ship() {
+    :replaceable(chain)
+  } else {
+    :within_reach(chain)
+  }
+}
+
+// Returns the chain that wins the game: one that replaces every essential, out of the one stock.
+pub fn renewal(stock: Stock) -> Chain? {
+  claim if result is some(chain) { is_renewal(stock, chain) }
+
+  if not essentials.all(model => stock.has(:tool(model))) { return none }
+  home_chain(stock, essentials.map(model => Item.tool(model)))
+}
+
+pub spec fn is_renewal(stock: Stock, chain: Chain) -> Bool {
+  chain.stocks[0] == stock
+    and not chain.leans_on_ship()
+    and every model in [Model.iron_axe, :iron_spade, :iron_hammer, :iron_saw, :forge] {
+      stock.has(:tool(model)) and chain.makes(:tool(model))
+    }
+}
+
+// Looks for a chain that leaves the ship's tools alone.
+fn home_chain(stock: Stock, goals: [Item]) -> Chain? {
+  chain = try find_chain(stock, Reach(stock.without_ship_tools()), goals)
+  if chain.leans_on_ship() { panic("workers take the ship's tools last") }
+  chain
+}
+
+// Plans with what `usable` has, and then tries the plan on the real stock.
+fn find_chain(stock: Stock, usable: Reach, goals: [Item]) -> Chain? {
+  claim if result is some(chain) {
+    chain.stocks[0] == stock and every goal in goals { chain.makes(goal) }
+  }
+
+  jobs = try planner.propose(usable, goals)
+  chain = Chain.rehearse(stock, jobs) else panic("the planner's jobs run")
+  if not goals.all(goal => chain.makes(goal)) { panic("the planner's jobs make its goals") }
+  chain
+}
