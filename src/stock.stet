@@ -52,6 +52,12 @@ pub fn Stock.without_ship_tools(self) -> Stock {
   Stock { ..self, tools: @tools.filter(tool => not tool.is_from_ship) }
 }
 
+pub fn Stock.without_tool(self, at: Size) -> Stock {
+  require at < @tools.size
+
+  Stock { ..self, tools: @tools[..at] + @tools[at + 1..] }
+}
+
 pub fn Stock.add(edit self, count: Size, material: Material) { @amounts[Int(material)] += count }
 
 pub fn Stock.remove(edit self, count: Size, material: Material) {

@@ -1,0 +1,30 @@
+// What the colony is one breakage away from losing.
+import ./goods { Item, items }
+import ./planner
+import ./reach { Reach }
+import ./stock { Stock, Tool }
+
+// If the tool broke now, the items in `lost` could never be made again, and the adviser would no
+// longer know a way to make those in `in_doubt`.
+pub data Risk { tool: Tool, lost: List<Item>, in_doubt: List<Item>, afterward: Reach }
+
+// Returns a risk for each tool that the colony can't do without, beginning with the most worn.
+pub fn find(stock: Stock) -> List<Risk> {
+  reach = Reach(stock)
+  hopes = items.filter(item => not reach.is_lost(item))
+  plans = hopes.filter(item => has_plan(reach, item))
+
+  var risks = List<Risk>()
+  for at, tool in stock.tools {
+    if stock.tools[..at].has(tool) { continue }
+
+    afterward = Reach(stock.without_tool(at))
+    lost = hopes.filter(item => afterward.is_lost(item))
+    in_doubt = plans.filter(item => not lost.has(item) and not has_plan(afterward, item))
+    if lost.size + in_doubt.size > 0 { risks.push(Risk { tool, lost, in_doubt, afterward }) }
+  }
+
+  risks.sorted_by(risk => risk.tool.left)
+}
+
+fn has_plan(reach: Reach, item: Item) -> Bool { planner.propose(reach, [item]) is not none }
