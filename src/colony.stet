@@ -1,0 +1,114 @@
+// The settlers and their year: who is free to work, what they eat, and how their story ends.
+import ./adviser { is_renewal }
+import ./chain { Chain }
+import ./goods { Material, Model, essentials }
+import ./recipes { Recipe }
+import ./stock { Lack, Stock, Use, is_equipped, is_job }
+
+pub type Season = spring | summer | autumn | winter
+
+// Each settler eats this much in every season, and needs these planks for their roof every winter.
+pub const ration = 2
+pub const roof_planks = 1
+
+// `age` counts the seasons that have ended, and `busy` the settlers who have worked in this one.
+pub type Colony {
+  pub readonly stock: Stock,
+  pub readonly settlers: Size,
+  pub readonly busy: Size = 0,
+  pub readonly age: Size = 0,
+}
+  // Nobody does two jobs in a season.
+  claim @busy <= @settlers
+
+pub fn Colony.new(take stock: Stock, settlers: Size) -> Colony { Colony { stock, settlers } }
+
+pub fn Colony.season(self) -> Season { Season.all[@age % 4] }
+pub fn Colony.year(self) -> Int { @age / 4 + 1 }
+pub fn Colony.free_workers(self) -> Int { @settlers - @busy }
+
+pub type Refusal = nobody_free | frozen_ground | unequipped(List<Lack>)
+
+pub fn Colony.is_frozen_for(self, recipe: Recipe) -> Bool {
+  @season() == :winter and recipe.gives(:food)
+}
+
+// Has one settler do a job. What it makes can be used at once.
+pub fn Colony.work(edit self, recipe: Recipe) -> List<Use> {
+  claim succeeds
+    == (old @busy < old @settlers
+      and not (old @age % 4 == 3 and recipe is :till | :plough)
+      and is_equipped(old @stock, recipe))
+
+  claim if succeeds {
+    is_job(old @stock, recipe, result, @stock) and @busy == old @busy + 1
+  }
+
+  claim if fails { identical(self, old self) }
+
+  if @busy == @settlers { fail Refusal.nobody_free }
+  if @is_frozen_for(recipe) { fail Refusal.frozen_ground }
+  used = @stock.run(recipe) catch e { fail Refusal.unequipped(e.lacks) }
+  @busy += 1
+  used
+}
+
+// What the end of a season brought.
+pub data Toll { food: Size, planks: Size, starved: Size, frozen: Size, has_newcomer: Bool }
+
+pub fn Colony.end_season(edit self) -> Toll {
+  // Tools only wear by use, and nothing comes for free.
+  claim @stock.tools == old @stock.tools and @stock.planet == old @stock.planet
+  claim every material: Material { @stock.amount(material) <= (old @stock).amount(material) }
+
+  // Nobody dies while the stores hold enough.
+  claim if (old @stock).amount(:food) >= 2 * old @settlers { result.starved == 0 }
+  claim if (old @stock).amount(:planks) >= old @settlers { result.frozen == 0 }
+
+  is_winter = @season() == :winter
+  (food, starved) = share_out(edit @stock, :food, ration, @settlers)
+  (planks, frozen) = if is_winter {
+    share_out(edit @stock, :planks, roof_planks, @settlers - starved)
+  } else {
+    (0, 0)
+  }
+
+  has_newcomer = is_winter and starved + frozen == 0 and @settlers >= 2
+  @busy = 0
+  @settlers -= starved + frozen
+  if has_newcomer { @settlers += 1 }
+  @age += 1
+  Toll { food, planks, starved, frozen, has_newcomer }
+}
+
+// Gives a whole share to as many as it can. Half of the rest die, rounded up. Returns how much was
+// used, and how many died.
+fn share_out(edit stock: Stock, material: Material, share: Size, people: Size) -> (Size, Size) {
+  require share > 0
+
+  served = min(people, stock.amount(material) / share)
+  stock.remove(served * share, material)
+  (served * share, (people - served).ceil_div(2))
+}
+
+pub type Fate =
+  | renewed(Chain)   // This is victory.
+  | stranded(Model)  // This essential can never be made.
+  | perished
+
+// Returns none while the story could still go either way.
+pub fn Colony.fate(self) -> Fate? {
+  claim if result is some(:renewed(chain)) { is_renewal(@stock, chain) }
+  claim if result is some(:stranded(_)) {
+    every chain: Chain { not is_renewal(@stock, chain) }
+  }
+
+  claim (result is some(:perished)) == (@settlers == 0)
+
+  if @settlers == 0 { return :perished }
+  for model in reverse essentials {
+    if adviser.judge(@stock, :tool(model)) is :lost { return :stranded(model) }
+  }
+
+  :renewed(try adviser.renewal(@stock))
+}
