@@ -1,0 +1,30 @@
+test "every job can be ordered by its title" {
+  recipe = each(Recipe.all)
+  expect parse(recipe.title()) == :ashore(:work(recipe, 1))
+}
+
+test "every item can be planned by its title" {
+  item = each(items)
+  expect parse("plan {item.title()}") == :plan(item)
+}
+
+test "a count can come first or last" {
+  typed = each("stone axe 2", "2 stone axes", "  Stone_Axe   x2 ")
+  expect parse(typed) == :ashore(:work(:stone_axe, 2))
+}
+
+test "a count has to be a whole number from 1 up" {
+  expect parse("till " + each("0", "-1", "1.5", "99999999999999999999")) fails :bad_number
+}
+
+expect parse("pack 2 saws") == :aboard(:pack(:saw, 2))
+expect parse("unpack plank") == :aboard(:unpack(:planks, 1))
+expect parse("plan saw") == :plan(:tool(:iron_saw))
+expect parse("pack") fails :unknown_cargo
+expect parse("plan") fails :unknown_item
+expect parse("dance") fails :unknown_command
+
+test "no text makes it panic" (text: Text) {
+  command = parse(text) catch _ { return }
+  expect parse(text.upper_ascii()) == command
+}
