@@ -54,10 +54,10 @@ pub fn Hold.unpack(edit self, cargo: Cargo) -> Bool {
 pub fn Hold.suggested(planet: Planet) -> Hold {
   var wanted: List<Cargo> = [:axe, :spade, :hammer, :saw]
   if planet.allows(:saw_bricks) or planet.allows(:mine_coal) { wanted.push(:saw) }
-  if not planet.recipes().any(recipe => recipe.gives(:copper)) { wanted.push(:hammer) }
+  if not planet.has_copper() { wanted.push(:hammer) }
   wanted.extend([:settler, :settler])
 
-  var hold = Hold(planet)
+  var hold = Hold(copy planet)
   for cargo in wanted { _ = hold.pack(cargo) }  // The settlers stay behind if the tools fill it.
   while hold.pack(:food) {}
   hold

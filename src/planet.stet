@@ -31,3 +31,5 @@ pub fn Planet.allows(self, recipe: Recipe) -> Bool {
 
 // Returns the recipes that work here, in the book's order.
 pub fn Planet.recipes(self) -> List<Recipe> { Recipe.all.filter(recipe => @allows(recipe)) }
+
+pub fn Planet.has_copper(self) -> Bool { @recipes().any(recipe => recipe.gives(:copper)) }
