@@ -1,12 +1,17 @@
 // One game, which answers each line that the player types.
 import ./briefing
-import ./colony { Colony }
-import ./commands { Command, Mistake, ShipOrder }
+import ./chronicle
+import ./colony { Colony, Fate }
+import ./commands { ColonyOrder, Command, Mistake, ShipOrder }
 import ./hold { Hold }
 import ./page { Page }
 import ./planet { Planet }
+import ./recipes { Recipe }
 
-type Phase = packing(Hold) | settling(Colony) | over
+type Phase = packing(Hold) | settling(Turn) | over
+
+// A season in progress. `past` holds the colony as it was before each of the season's jobs.
+type Turn { colony: Colony, past: List<Colony> = [], is_warned: Bool = false }
 
 pub type Game { phase: Phase }
 
@@ -45,19 +50,31 @@ pub fn Game.answer(edit self, edit page: Page, line: Str) {
 }
 
 fn Game.prompt(self, edit page: Page) {
-  if @phase is :packing(hold) {
-    page.say("[In orbit: {hold.room().with_noun("crate")} free]")
+  match @phase {
+    :packing(hold) => page.say("[In orbit: {hold.room().with_noun("crate")} free]")
+    :settling(Turn { colony, .. }) =>
+      page.say("[{chronicle.date(colony)}: {colony.free_workers().with_noun("worker")} free]")
+    :over => {}
   }
 }
 
 fn Game.obey(edit self, edit page: Page, command: Command) {
   match command {
     :help => briefing.help(edit page)
-    :look => if @phase is :packing(hold) { briefing.manifest(edit page, hold) }
+    :look => @look(edit page)
     :recipes => briefing.recipe_table(edit page, @colony().stock.planet.recipes())
     :quit => @phase = :over
     :aboard(order) => @obey_aboard(edit page, order)
-    :advise | :plan(_) | :ashore(_) => fail Rebuff { reason: "That isn't built yet." }
+    :ashore(order) => @obey_ashore(edit page, order)
+    :advise | :plan(_) => fail Rebuff { reason: "That isn't built yet." }
+  }
+}
+
+fn Game.look(self, edit page: Page) {
+  match @phase {
+    :packing(hold) => briefing.manifest(edit page, hold)
+    :settling(turn) => chronicle.status(edit page, turn.colony)
+    :over => {}
   }
 }
 
@@ -65,7 +82,7 @@ fn Game.obey(edit self, edit page: Page, command: Command) {
 fn Game.colony(self) -> Colony {
   match @phase {
     :packing(hold) => hold.land()
-    :settling(colony) => colony
+    :settling(turn) => turn.colony
     :over => panic("a game that's over takes no commands")
   }
 }
@@ -97,7 +114,73 @@ fn Game.obey_aboard(edit self, edit page: Page, order: ShipOrder) {
       }
 
       page.say("The ship settles into the grass, and its engines tick as they cool.")
-      @phase = :settling(colony)
+      @phase = :settling(Turn { colony })
+      @look(edit page)
+      page.say("Try 'jobs', 'advise' or 'plan forge'. Type a job's name to do it.")
     }
   }
+}
+
+fn Game.obey_ashore(edit self, edit page: Page, order: ColonyOrder) {
+  if edit @phase is not :settling(turn) { fail Rebuff { reason: "You have to 'land' first." } }
+  match order {
+    :work(recipe, times) => for _ in 0..times {
+      turn.work(edit page, recipe)
+
+      // Victory comes at once, but defeat waits for the season's end, so that it can be undone.
+      fate = turn.colony.fate() else continue
+      if fate is :stranded(model) {
+        fail Rebuff { reason: "Now no new {model.title()} can ever be made! You can still 'undo'." }
+      }
+
+      return @finish(edit page, fate)
+    }
+    :jobs => {
+      possible = Recipe.all.filter(recipe => turn.colony.stock.lacks(recipe).is_empty())
+      briefing.recipe_table(
+        edit page,
+        possible.filter(recipe => not turn.colony.is_frozen_for(recipe)),
+      )
+    }
+    :undo => turn.undo(edit page)
+    :end => {
+      turn.end(edit page)
+      if turn.colony.fate() is some(fate) { @finish(edit page, fate) } else { @look(edit page) }
+    }
+  }
+}
+
+fn Game.finish(edit self, edit page: Page, fate: Fate) {
+  chronicle.ending(edit page, @colony(), fate)
+  @phase = :over
+}
+
+fn Turn.work(edit self, edit page: Page, recipe: Recipe) {
+  before = @colony
+  used = @colony.work(recipe) catch refusal {
+    fail Rebuff { reason: chronicle.refusal_text(before.stock, recipe, refusal) }
+  }
+
+  @past.push(before)
+  @is_warned = false
+  chronicle.job(edit page, recipe, used)
+}
+
+fn Turn.undo(edit self, edit page: Page) {
+  @colony = @past.pop() else fail Rebuff { reason: "No job has been done this season." }
+  @is_warned = false
+  page.say("The last job is taken back.")
+}
+
+// If the season's end would kill anyone, the player has to ask twice.
+fn Turn.end(edit self, edit page: Page) {
+  var colony = @colony
+  toll = colony.end_season()
+  if chronicle.deaths(toll) is some(dead) and not @is_warned {
+    @is_warned = true
+    fail Rebuff { reason: "Settlers would die: {dead}. Type 'end' again if it has to be." }
+  }
+
+  chronicle.season_end(edit page, toll)
+  self = Turn { colony }
 }

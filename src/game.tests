@@ -1,3 +1,5 @@
+import ./steward
+
 // Plays these lines on planet 1, and returns the reply to the last.
 fn reply(lines: [Str]) -> Text {
   var page = Page()
@@ -31,4 +33,57 @@ test "the ship lands once, and not without a tool" {
 
 test "the recipes are this planet's" {
   expect reply(["recipes"]).contains("cut peat") and not reply(["recipes"]).contains("mine coal")
+}
+
+test "a job reports its wear, and a refusal says what's missing" {
+  expect reply(["suggest, land", "chop, saw planks 3"]) == """
+    Made 2 timber. The ship's axe has 9 left.
+    Made 3 planks. The ship's saw has 7 left.
+    Made 3 planks. The ship's saw has 6 left.
+    'saw planks' needs 1 timber (you have 0).
+    [Year 1, spring: 3 workers free]
+
+    """
+}
+
+test "a season's end shows the tools, the stores and what's due" {
+  expect reply(["pack axe, pack saw, pack 3 food, land", "chop, wooden spade, end", "end"])
+    .starts_with("""
+      The settlers eat 8 food.
+
+      == Year 1, autumn: 4 settlers ==
+        ship's axe    ***   8 ########
+        wooden spade  *     6 ######
+        ship's saw    ***   8 ########
+      Stores: 8 food, 1 timber.
+      Due at season's end: 8 food. Winter will take 8 more, and 4 planks.
+      """)
+}
+
+test "undo gives back the worker, the materials and the wear, but only within a season" {
+  expect reply(["suggest, land", "chop, saw planks, undo, undo", "look"])
+    == reply(["suggest, land", "look"])
+  expect reply(["suggest, land", "plough, end", "undo"]).starts_with("No job has been done")
+}
+
+test "a deadly end has to be asked for twice, with no job between" {
+  warning = "Settlers would die: 3 of hunger."
+  expect reply(["suggest, land", "end, end"]).starts_with(warning)
+  expect reply(["suggest, land", "end", "chop", "end"]).starts_with(warning)
+  expect reply(["suggest, land", "end", "end"]).contains("== Year 1, summer: 3 settlers ==")
+}
+
+test "breaking the only tool that could make another loses the game at the season's end" {
+  start = "pack axe, pack saw, pack settler, pack 9 food, land"
+  expect reply([start, "fell 5"]).contains("axe BREAKS!\nNow no new forge can ever be made!")
+  expect reply([start, "fell 5", "end"]).contains("DEFEAT after 1 season.")
+  expect not reply([start, "fell 5", "undo, end"]).contains("DEFEAT")
+}
+
+test "a game is won by its last job, and then takes no more commands" {
+  var colony = Hold.suggested(Planet.from_seed(1)).land()
+  orders = steward.play(edit colony)
+  expect not reply(["suggest, land", orders[..orders.size - 1].join(",")]).contains("VICTORY")
+  won = reply(["suggest, land", orders.join(",") + ", look"])
+  expect won.contains("VICTORY") and won.ends_with("can make another.\n")
 }

@@ -1,0 +1,98 @@
+// What the player is told about the colony: how it stands, what its workers did, and how it ends.
+import ./colony { Colony, Fate, Refusal, Toll, ration, roof_planks }
+import ./goods { Material }
+import ./page { Page, counted, graded, listed, stars, tool_name }
+import ./recipes { Recipe }
+import ./stock { Lack, Stock, Use }
+
+pub fn date(colony: Colony) -> Text { "Year {colony.year()}, {colony.season()}" }
+
+pub fn status(edit page: Page, colony: Colony) {
+  stock = colony.stock
+  page.gap()
+  page.say("== {date(colony)}: {colony.settlers.with_noun("settler")} ==")
+  tools = stock.tools.sorted_by(tool => (Int(tool.model.kind), -tool.model.quality, tool.left))
+  page.columns(tools.map(tool => [
+    "  {tool_name(tool)}",
+    stars(tool.model.quality),
+    "{tool.left}".pad_start(2) + " " + "#".repeat(tool.left),
+  ]))
+
+  held = Material.all.filter(material => stock.amount(material) > 0)
+  stores = held.map(material => counted(stock.amount(material), material))
+  page.say("Stores: {if stores.is_empty() { "nothing" } else { stores.join(", ") }}.")
+
+  meals = colony.settlers * ration
+  roofs = counted(colony.settlers * roof_planks, :planks)
+  page.say(match colony.season() {
+    :spring | :summer => "Due at season's end: {meals} food."
+    :autumn => "Due at season's end: {meals} food. Winter will take {meals} more, and {roofs}."
+    :winter => "Due at season's end: {meals} food, and {roofs} for the roofs."
+  })
+}
+
+pub fn job(edit page: Page, recipe: Recipe, used: [Use]) {
+  made = match recipe.product {
+    :goods(count, material) => counted(count, material)
+    :tool(model) => "a new {model.title()}"
+  }
+
+  var sentences: List<Text> = ["Made {made}."]
+  for use in used {
+    outcome = if use.is_breakage() { "BREAKS!" } else { "has {use.tool.left - use.wear} left." }
+    sentences.push("The {tool_name(use.tool)} {outcome}")
+  }
+
+  page.say(sentences.join(" "))
+}
+
+pub fn refusal_text(stock: Stock, recipe: Recipe, refusal: Refusal) -> Text {
+  match refusal {
+    :nobody_free => "Nobody is free. Type 'end' to end the season."
+    :frozen_ground => "Nothing grows in winter."
+    :unequipped(lacks) =>
+      "'{recipe.title()}' needs {listed(lacks.map(lack => lack_text(stock, lack)))}."
+  }
+}
+
+fn lack_text(stock: Stock, lack: Lack) -> Text {
+  match lack {
+    :site(resource) => "a planet with {resource.name.replace("_", " ")}"
+    :material(input) =>
+      "{counted(input.count, input.material)} (you have {stock.amount(input.material)})"
+    :tool(need) => "one {graded(need)} with {need.wear} wear left"
+  }
+}
+
+pub fn deaths(toll: Toll) -> Text? {
+  var causes = List<Text>()
+  if toll.starved > 0 { causes.push("{toll.starved} of hunger") }
+  if toll.frozen > 0 { causes.push("{toll.frozen} of cold") }
+  if causes.is_empty() { none } else { listed(causes) }
+}
+
+pub fn season_end(edit page: Page, toll: Toll) {
+  page.say("The settlers eat {toll.food} food.")
+  if toll.planks > 0 { page.say("The roofs take {counted(toll.planks, :planks)}.") }
+  if deaths(toll) is some(dead) { page.say("The kingdom buries its dead: {dead}.") }
+  if toll.has_newcomer {
+    page.say("All have lived through the winter, and a child comes of age.")
+  }
+}
+
+pub fn ending(edit page: Page, colony: Colony, fate: Fate) {
+  page.gap()
+  page.say(match fate {
+    :renewed(_) => """
+      VICTORY in season {colony.age + 1}, with {colony.settlers.with_noun("settler")}. Every
+      essential can be replaced. Let the last saw break: this kingdom can make another.
+      """
+    :stranded(model) => """
+      DEFEAT after {colony.age.with_noun("season")}. No new {model.title()} can ever be made here.
+      Your grandchildren will tell stories about iron, and theirs won't believe them.
+      """
+    :perished => """
+      DEFEAT after {colony.age.with_noun("season")}. Nobody is left, and grass grows over the ship.
+      """
+  })
+}
