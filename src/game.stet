@@ -3,9 +3,11 @@ import ./briefing
 import ./chronicle
 import ./colony { Colony, Fate }
 import ./commands { ColonyOrder, Command, Mistake, ShipOrder }
+import ./counsel
 import ./hold { Hold }
 import ./page { Page }
 import ./planet { Planet }
+import ./reach { Reach }
 import ./recipes { Recipe }
 
 type Phase = packing(Hold) | settling(Turn) | over
@@ -66,14 +68,18 @@ fn Game.obey(edit self, edit page: Page, command: Command) {
     :quit => @phase = :over
     :aboard(order) => @obey_aboard(edit page, order)
     :ashore(order) => @obey_ashore(edit page, order)
-    :advise | :plan(_) => fail Rebuff { reason: "That isn't built yet." }
+    :advise => counsel.advise(edit page, @colony().stock)
+    :plan(item) => counsel.plan(edit page, @colony().stock, item)
   }
 }
 
 fn Game.look(self, edit page: Page) {
   match @phase {
     :packing(hold) => briefing.manifest(edit page, hold)
-    :settling(turn) => chronicle.status(edit page, turn.colony)
+    :settling(turn) => {
+      chronicle.status(edit page, turn.colony)
+      counsel.warn(edit page, turn.colony.stock)
+    }
     :over => {}
   }
 }
@@ -151,7 +157,20 @@ fn Game.obey_ashore(edit self, edit page: Page, order: ColonyOrder) {
 }
 
 fn Game.finish(edit self, edit page: Page, fate: Fate) {
-  chronicle.ending(edit page, @colony(), fate)
+  colony = @colony()
+  match fate {
+    :renewed(chain) => {
+      page.say("The adviser comes running, with one chain that remakes all five essentials:")
+      counsel.show_chain(edit page, chain)
+    }
+    :stranded(model) => {
+      page.say("The adviser closes her ledger. The {model.title()} is lost.")
+      counsel.why_lost(edit page, Reach(colony.stock), :tool(model))
+    }
+    :perished => {}
+  }
+
+  chronicle.ending(edit page, colony, fate)
   @phase = :over
 }
 

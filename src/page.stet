@@ -18,6 +18,18 @@ pub fn Page.say(edit self, paragraph: Str, indent: Size = 0) {
   }
 }
 
+// Prints an indented list, and never splits a phrase between two rows.
+pub fn Page.comma_rows(edit self, phrases: [Text]) {
+  var row = " "
+  for at, phrase in phrases {
+    entry = if at + 1 < phrases.size { " {phrase}," } else { " {phrase}" }
+    if row.size + entry.size > width { @text.add(replace(edit row, " ") + "\n") }
+    row.add(entry)
+  }
+
+  @text.add(row + "\n")
+}
+
 pub fn Page.gap(edit self) { @text.add("\n") }
 
 pub fn Page.columns(edit self, rows: [List<Text>]) { @text.add(unicode.format_table(rows, [])) }

@@ -1,0 +1,108 @@
+// The adviser's words.
+import ./adviser { Verdict, judge }
+import ./chain { Chain }
+import ./goods { Item, essentials }
+import ./page { Page, counted, graded, listed, tool_name }
+import ./reach { Reach }
+import ./risks { Risk }
+import ./stock { Stock }
+
+pub fn advise(edit page: Page, stock: Stock) {
+  page.say("The adviser unrolls her ledger.")
+  verdicts = essentials.map(model => (model, judge(stock, :tool(model))))
+  page.columns(verdicts.map(((model, verdict)) => ["  {model.title()}", summary(verdict)]))
+  if verdicts.all(pair => pair.1 is :replaceable(_)) {
+    page.say("She has no one chain for all five yet. Spare tools and materials would help.")
+  }
+
+  page.say("To see a chain, ask for one, as in 'plan forge'.")
+  page.gap()
+  found = risks.find(stock)
+  if found.is_empty() { page.say("Nothing is one breakage from being lost.") }
+  for risk in found { explain(edit page, risk) }
+}
+
+fn summary(verdict: Verdict) -> Text {
+  match verdict {
+    :replaceable(chain) => "replaceable, in {chain.steps.size.with_noun("job")}"
+    :within_reach(chain) => {
+      whose = if chain.leans_on_ship() { "the ship's" } else { "your own" }
+      "within reach, in {chain.steps.size.with_noun("job")} with {whose} tools"
+    }
+    :in_doubt => "IN DOUBT: she finds no chain that your tools and stores would last for"
+    :lost => "LOST: no chain can ever make it"
+  }
+}
+
+fn explain(edit page: Page, risk: Risk) {
+  page.say("If the {at_stake(risk)} broke now,")
+  if risk.lost is [first, ..] {
+    page.say("you could never make: {titles(risk.lost)}.", indent: 2)
+    why_lost(edit page, risk.afterward, first)
+  }
+
+  if not risk.in_doubt.is_empty() {
+    page.say("she would know no way to make: {titles(risk.in_doubt)}.", indent: 2)
+  }
+}
+
+fn at_stake(risk: Risk) -> Text { "{tool_name(risk.tool)} ({risk.tool.left} left)" }
+
+fn titles(items: [Item]) -> Text { items.map(item => item.title()).join(", ") }
+
+pub fn why_lost(edit page: Page, reach: Reach, item: Item) {
+  links = reach.trace(item).map(obstacle => {
+    missing = match obstacle.lack {
+      :site(resource) => resource.description
+      :material(input) => counted(input.count, input.material)
+      :tool(need) => graded(need)
+    }
+
+    "'{obstacle.recipe.title()}' needs {missing}"
+  })
+
+  reason = if links.is_empty() { "this planet has no source of it" } else { links.join("; ") }
+  page.say("Why: {reason}.", indent: 2)
+}
+
+// The adviser's word at the start of each season, if she has one.
+pub fn warn(edit page: Page, stock: Stock) {
+  shaky = essentials.filter(model => judge(stock, :tool(model)) is :in_doubt | :lost)
+  if not shaky.is_empty() {
+    page.say("The adviser sees no way to make: {titles(shaky.map(model => Item.tool(model)))}.")
+  }
+
+  tools = risks.find(stock).map(risk => "the {at_stake(risk)}")
+  if not tools.is_empty() {
+    page.say("The adviser says you can't spare {listed(tools)}.")
+  }
+}
+
+pub fn plan(edit page: Page, stock: Stock, item: Item) {
+  verdict = judge(stock, item)
+  page.say("{item.title()}: {summary(verdict)}.")
+  match verdict {
+    :replaceable(chain) | :within_reach(chain) => show_chain(edit page, chain)
+    :in_doubt => {}
+    :lost => why_lost(edit page, Reach(stock), item)
+  }
+}
+
+// Each row of jobs is a line that the player could type.
+pub fn show_chain(edit page: Page, chain: Chain) {
+  page.comma_rows(chain.steps.chunks_by(step => step.recipe).map(run => {
+    title = run[0].recipe.title()
+    if run.size == 1 { title } else { "{title} x{run.size}" }
+  }))
+
+  ship_uses = chain.steps.flat_map(step => step.used).filter(use => use.tool.is_from_ship)
+  var costs = List<Text>()
+  for kind, used in ship_uses.group_by(use => use.tool.model.kind) {
+    aboard = chain.stocks[0].tools.filter(tool => tool.is_from_ship and tool.model.kind == kind)
+    costs.push("{kind} {used.sum(use => use.wear)} of {aboard.sum(tool => tool.left)}")
+  }
+
+  if not costs.is_empty() {
+    page.say("Wear on the ship's tools, before meals and roofs: {costs.join(", ")}.")
+  }
+}
