@@ -44,6 +44,11 @@ pub fn judge(stock: Stock, item: Item) -> Verdict {
   }
 }
 
+// Returns the essentials that the adviser knows no way to make.
+pub fn endangered(stock: Stock) -> List<Item> {
+  essentials.map(model => Item.tool(model)).filter(item => judge(stock, item) is :in_doubt | :lost)
+}
+
 // Returns the chain that wins the game: one that replaces every essential, out of the one stock.
 pub fn renewal(stock: Stock) -> Chain? {
   claim if result is some(chain) { is_renewal(stock, chain) }

@@ -67,9 +67,9 @@ pub fn why_lost(edit page: Page, reach: Reach, item: Item) {
 
 // The adviser's word at the start of each season, if she has one.
 pub fn warn(edit page: Page, stock: Stock) {
-  shaky = essentials.filter(model => judge(stock, :tool(model)) is :in_doubt | :lost)
+  shaky = adviser.endangered(stock)
   if not shaky.is_empty() {
-    page.say("The adviser sees no way to make: {titles(shaky.map(model => Item.tool(model)))}.")
+    page.say("The adviser sees no way to make: {titles(shaky)}.")
   }
 
   tools = risks.find(stock).map(risk => "the {at_stake(risk)}")

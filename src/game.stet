@@ -1,4 +1,5 @@
 // One game, which answers each line that the player types.
+import ./adviser
 import ./briefing
 import ./chronicle
 import ./colony { Colony, Fate }
@@ -15,7 +16,8 @@ type Phase = packing(Hold) | settling(Turn) | over
 // A season in progress. `past` holds the colony as it was before each of the season's jobs.
 type Turn { colony: Colony, past: List<Colony> = [], is_warned: Bool = false }
 
-pub type Game { phase: Phase }
+// `is_warned` says that the player has been told not to land with the hold as it is.
+pub type Game { phase: Phase, is_warned: Bool = false }
 
 // A command that couldn't be carried out.
 type Rebuff { reason: Text }
@@ -95,6 +97,7 @@ fn Game.colony(self) -> Colony {
 
 fn Game.obey_aboard(edit self, edit page: Page, order: ShipOrder) {
   if edit @phase is not :packing(hold) { fail Rebuff { reason: "The ship has landed for good." } }
+  if order is not :land { @is_warned = false }
   match order {
     :pack(cargo, times) => {
       if times > hold.room() / cargo.crates {
@@ -115,8 +118,11 @@ fn Game.obey_aboard(edit self, edit page: Page, order: ShipOrder) {
     }
     :land => {
       colony = hold.land()
-      if colony.stock.tools.is_empty() {
-        fail Rebuff { reason: "Nothing is done with bare hands. Pack a tool, or try 'suggest'." }
+      if not adviser.endangered(colony.stock).is_empty() and not @is_warned {
+        @is_warned = true
+        fail Rebuff {
+          reason: "The adviser sees no way to win with this cargo. Try 'advise' or 'suggest', or type 'land' again to go anyway.",
+        }
       }
 
       page.say("The ship settles into the grass, and its engines tick as they cool.")

@@ -26,8 +26,14 @@ test "an order that doesn't fit packs nothing, and stops its line" {
     """
 }
 
-test "the ship lands once, and not without a tool" {
-  expect reply(["land"]).starts_with("Nothing is done with bare hands.")
+test "any cargo can land, but a hopeless one has to be asked for twice" {
+  warning = "The adviser sees no way to win with this cargo."
+  expect reply(["land"]).starts_with(warning)
+  expect reply(["land", "pack axe", "land"]).starts_with(warning)
+  expect reply(["land", "land"]).starts_with("The ship settles into the grass")
+}
+
+test "the ship lands once" {
   expect reply(["suggest, land", "pack saw"]).starts_with("The ship has landed for good.")
 }
 
