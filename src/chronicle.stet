@@ -3,7 +3,7 @@ import ./colony { Colony, Fate, Refusal, Toll, ration, roof_planks }
 import ./goods { Material }
 import ./page { Page, counted, graded, listed, stars, tool_name }
 import ./recipes { Recipe }
-import ./stock { Lack, Stock, Use }
+import ./stock { Lack, Stock, Tool, Use }
 
 pub fn date(colony: Colony) -> Text { "Year {colony.year()}, {colony.season()}" }
 
@@ -11,12 +11,7 @@ pub fn status(edit page: Page, colony: Colony) {
   stock = colony.stock
   page.gap()
   page.say("== {date(colony)}: {colony.settlers.with_noun("settler")} ==")
-  tools = stock.tools.sorted_by(tool => (Int(tool.model.kind), -tool.model.quality, tool.left))
-  page.columns(tools.map(tool => [
-    "  {tool_name(tool)}",
-    stars(tool.model.quality),
-    "{tool.left}".pad_start(2) + " " + "#".repeat(tool.left),
-  ]))
+  tool_rack(edit page, stock.tools)
 
   held = Material.all.filter(material => stock.amount(material) > 0)
   stores = held.map(material => counted(stock.amount(material), material))
@@ -29,6 +24,18 @@ pub fn status(edit page: Page, colony: Colony) {
     :autumn => "Due at season's end: {meals} food. Winter will take {meals} more, and {roofs}."
     :winter => "Due at season's end: {meals} food, and {roofs} for the roofs."
   })
+}
+
+fn tool_rack(edit page: Page, tools: [Tool]) {
+  sorted = tools.sorted_by(tool => (Int(tool.model.kind), -tool.model.quality, tool.left))
+  var rows = List<List<Text>>()
+  for tool, alike in sorted.group_by(tool => tool) {
+    number = if alike.size > 1 { " x{alike.size}" } else { "" }
+    gauge = "{tool.left}".pad_start(2) + " " + "#".repeat(tool.left)
+    rows.push(["  {tool_name(tool)}{number}", stars(tool.model.quality), gauge])
+  }
+
+  page.columns(rows)
 }
 
 pub fn job(edit page: Page, recipe: Recipe, used: [Use]) {

@@ -15,7 +15,10 @@ pub fn advise(edit page: Page, stock: Stock) {
     page.say("She has no one chain for all five yet. Spare tools and materials would help.")
   }
 
-  page.say("To see a chain, ask for one, as in 'plan forge'.")
+  page.say("""
+    A tool is replaceable once you have one, and can make another without the ship's tools. To see a
+    chain, ask for it, as in 'plan forge'.
+    """)
   page.gap()
   found = risks.find(stock)
   if found.is_empty() { page.say("Nothing is one breakage from being lost.") }

@@ -46,5 +46,5 @@ test "the advice traces a breakage to what it would cost" {
     "If the ship's saw (1 left) broke now,\n  you could never make: planks,"
   )
   expect page.text.contains("Why: 'saw planks' needs saw**;")
-  expect not page.text.contains("replaceable")
+  expect not page.text.contains("replaceable, in")
 }

@@ -67,7 +67,10 @@ fn Game.obey(edit self, edit page: Page, command: Command) {
     :help => briefing.help(edit page)
     :look => @look(edit page)
     :recipes => briefing.recipe_table(edit page, @colony().stock.planet.recipes())
-    :quit => @phase = :over
+    :quit => {
+      page.say("You lay down the crown.")
+      @phase = :over
+    }
     :aboard(order) => @obey_aboard(edit page, order)
     :ashore(order) => @obey_ashore(edit page, order)
     :advise => counsel.advise(edit page, @colony().stock)

@@ -93,3 +93,7 @@ test "a game is won by its last job, and then takes no more commands" {
   won = reply(["suggest, land", orders.join(",") + ", look"])
   expect won.contains("VICTORY") and won.ends_with("can make another.\n")
 }
+
+test "tools that are alike share a row" {
+  expect reply(["suggest, land"]).contains("  ship's saw x2  ***   8 ########\n")
+}

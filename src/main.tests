@@ -5,7 +5,8 @@ test "it plays until the player quits or the input ends" with scenarios {
     ended = run_command("--seed 1", input: "pack saw")
     expect ended.exit_code == 0
     expect ended.stdout.ends_with("Aboard: saw x1.\n[In orbit: 24 crates free]\n")
-    expect run_command("--seed 1", input: "pack saw\r\nquit\npack axe\n") == ended
+    expect run_command("--seed 1", input: "pack saw\r\nquit\npack axe\n").stdout
+      == ended.stdout + "You lay down the crown.\n"
   })
 }
 
