@@ -15,7 +15,7 @@ pub fn status(edit page: Page, colony: Colony) {
 
   held = Material.all.filter(material => stock.amount(material) > 0)
   stores = held.map(material => counted(stock.amount(material), material))
-  page.say("Stores: {if stores.is_empty() { "nothing" } else { stores.join(", ") }}.")
+  if stores.is_empty() { page.say("Stores: nothing") } else { page.comma_rows(stores, "Stores:") }
 
   meals = colony.settlers * ration
   roofs = counted(colony.settlers * roof_planks, :planks)

@@ -40,18 +40,18 @@ fn summary(verdict: Verdict) -> Text {
 fn explain(edit page: Page, risk: Risk) {
   page.say("If the {at_stake(risk)} broke now,")
   if risk.lost is [first, ..] {
-    page.say("you could never make: {titles(risk.lost)}.", indent: 2)
+    page.comma_rows(titles(risk.lost), "  you could never make:")
     why_lost(edit page, risk.afterward, first)
   }
 
   if not risk.in_doubt.is_empty() {
-    page.say("she would know no way to make: {titles(risk.in_doubt)}.", indent: 2)
+    page.comma_rows(titles(risk.in_doubt), "  she would know no way to make:")
   }
 }
 
 fn at_stake(risk: Risk) -> Text { "{tool_name(risk.tool)} ({risk.tool.left} left)" }
 
-fn titles(items: [Item]) -> Text { items.map(item => item.title()).join(", ") }
+fn titles(items: [Item]) -> List<Text> { items.map(item => item.title()) }
 
 pub fn why_lost(edit page: Page, reach: Reach, item: Item) {
   links = reach.trace(item).map(obstacle => {
@@ -72,7 +72,7 @@ pub fn why_lost(edit page: Page, reach: Reach, item: Item) {
 pub fn warn(edit page: Page, stock: Stock) {
   shaky = adviser.endangered(stock)
   if not shaky.is_empty() {
-    page.say("The adviser sees no way to make: {titles(shaky)}.")
+    page.comma_rows(titles(shaky), "The adviser sees no way to make:")
   }
 
   tools = risks.find(stock).map(risk => "the {at_stake(risk)}")

@@ -61,7 +61,7 @@ test "a season's end shows the tools, the stores and what's due" {
         ship's axe    ***   8 ########
         wooden spade  *     6 ######
         ship's saw    ***   8 ########
-      Stores: 8 food, 1 timber.
+      Stores: 8 food, 1 timber
       Due at season's end: 8 food. Winter will take 8 more, and 4 planks.
       """)
 }

@@ -18,9 +18,9 @@ pub fn Page.say(edit self, paragraph: Str, indent: Size = 0) {
   }
 }
 
-// Prints an indented list, and never splits a phrase between two rows.
-pub fn Page.comma_rows(edit self, phrases: [Text]) {
-  var row = " "
+// Prints a list with a hanging indent, and never splits a phrase between two rows.
+pub fn Page.comma_rows(edit self, phrases: [Text], label: Str = " ") {
+  var row: Text = label
   for at, phrase in phrases {
     entry = if at + 1 < phrases.size { " {phrase}," } else { " {phrase}" }
     if row.size + entry.size > width { @text.add(replace(edit row, " ") + "\n") }
