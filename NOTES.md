@@ -23,3 +23,18 @@ SPEC.md is a short brief. These are the readings that the program takes.
 5. I win only when every essential can be replaced.
 6. I'm never told that something is lost for good while some chain of recipes could still make it.
 7. Every planet can be won, and the same seed always gives the same planet.
+
+## Other rules
+- Workers choose their own tools: the ship's last, and otherwise the crudest that will do, and then
+  the most worn. One tool has to take all of a job's wear, and finishes the job that breaks it.
+- Each settler does one job a season, and what it makes can be used at once.
+- Each settler eats 2 food a season, and takes a plank at the end of each winter. Half of those who
+  go without die, rounded up. A winter that kills nobody adds a settler, if there are at least two.
+- Victory comes with the job that earns it. Defeat comes at a season's end, when everyone is dead or
+  an essential can never be made again.
+- `undo` takes back this season's jobs, one at a time. It can't take back a landing or a season.
+- A landing that looks hopeless, or an `end` that would kill someone, has to be typed twice.
+- An order for several jobs does as many as it can, but `pack` and `unpack` do all or none. A line
+  stops at its first command that fails.
+- "One breakage from being lost" supposes that the tool breaks now, with its remaining wear unused.
+- A planet has one source each of bricks, fuel, bellows and ore, and a third of them have no copper.

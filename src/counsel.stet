@@ -32,7 +32,7 @@ fn summary(verdict: Verdict) -> Text {
       whose = if chain.leans_on_ship() { "the ship's" } else { "your own" }
       "within reach, in {chain.steps.size.with_noun("job")} with {whose} tools"
     }
-    :in_doubt => "IN DOUBT: she finds no chain that your tools and stores would last for"
+    :in_doubt => "IN DOUBT: she finds no chain that your supplies would last for"
     :lost => "LOST: no chain can ever make it"
   }
 }

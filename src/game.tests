@@ -1,3 +1,4 @@
+import ./goods { Item }
 import ./steward
 
 // Plays these lines on planet 1, and returns the reply to the last.
@@ -96,4 +97,43 @@ test "a game is won by its last job, and then takes no more commands" {
 
 test "tools that are alike share a row" {
   expect reply(["suggest, land"]).contains("  ship's saw x2  ***   8 ########\n")
+}
+
+type Move = job(Recipe) | plan(Item) | end | undo | advise
+
+test "a player who strays from a winning game always gets an answer" (
+  seed: u64,
+  followed: u8,
+  moves: List<Move>,
+) {
+  set_time_limit(120s)
+  check_straying(seed, followed, moves)
+}
+
+test "advice about what's in doubt fits the screen" {
+  check_straying(17, 24, [:job(:till), :job(:plough), :advise])
+}
+
+// Follows some of the steward's orders, and then makes other moves.
+fn check_straying(seed: u64, followed: u8, moves: [Move]) {
+  var colony = Hold.suggested(Planet.from_seed(seed)).land(), page = Page()
+  orders = steward.play(edit colony)
+  var game = Game.start(edit page, seed)
+  game.answer(edit page, "suggest, land")
+  expect game.phase is :settling(_)
+
+  strays = moves.map(move => match move {
+    :job(recipe) => "{recipe.title()} 3"
+    :plan(item) => "plan {item.title()}"
+    else => "{move}"
+  })
+
+  for line in orders[..Int(followed) % orders.size] + strays {
+    page = Page()
+    game.answer(edit page, line)
+    expect game.is_over() == (page.text.contains("VICTORY") or page.text.contains("DEFEAT"))
+    expect page.text.lines().all(row => row.size <= 80)
+    if game.is_over() { break }
+    expect page.text.ends_with(" free]\n")
+  }
 }

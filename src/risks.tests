@@ -31,3 +31,8 @@ test "it warns of every loss that one breakage would bring, and of no other" (sa
     expect risks.filter(risk => risk.tool == tool).flat_map(risk => risk.lost) == lost
   }
 }
+
+test "a century's hoard of tools doesn't hide the last saw" {
+  hoard = List.filled(5000, made(:stone_axe)) + [shipped(:iron_saw, 1)]
+  expect find(stock_of(harsh, hoard)).map(risk => risk.tool) == [shipped(:iron_saw, 1)]
+}

@@ -1,8 +1,45 @@
 #!/bin/sh
-# Runs the built program, $PROGRAM, in an empty folder.
+# Plays whole games with the built program, $PROGRAM, in an empty folder.
 set -e
 
-printf 'recipes\n\377\376\nsuggest\n' | "$PROGRAM" --seed 1 > out
-grep -q '^saw planks' out
-grep -q '^Nobody knows what that means' out
-grep -q '^Aboard: axe' out
+# A win on planet 1, with a line for each season.
+"$PROGRAM" --seed 1 > won <<'END'
+pack axe, pack spade, pack hammer, pack 2 saws, pack settler, pack 4 food, land
+fell, quarry 2, stone hammer, stone axe, end
+wooden spade, cut reeds 4, end
+saw planks 2, reed bellows, plough, saw bricks, end
+chop, saw planks 2, quarry, saw bricks, end
+furnace, plough 2, cut peat 2, sluice sand, end
+till 2, quarry 2, fell, smelt iron, end
+plough, saw bricks 2, wooden spade, sluice sand, cut peat, end
+cut peat, smelt iron, saw planks, reed bellows, forge
+END
+grep -q '^VICTORY in season 8, with 6 settlers' won
+
+# The only saw goes on soapstone, before there are any planks for bellows.
+"$PROGRAM" --seed 1 > lost <<'END'
+pack axe, pack spade, pack saw, pack 9 food, land
+quarry 4, end
+quarry 4, end
+saw bricks 4, end
+advise, saw bricks 4
+end
+end
+END
+grep -q "^If the ship's saw (4 left) broke now" lost
+grep -q "saw BREAKS!" lost
+grep -q '^DEFEAT after 4 seasons. No new forge' lost
+
+# Bad bytes, a line of a megabyte, a huge count and a long session do no harm.
+{
+  printf '\377\376\n'
+  head -c 1000000 /dev/zero | tr '\0' a
+  printf '\npack 9223372036854775807 saws\nhelp, recipes, suggest, land\n'
+  yes 'chop, advise, undo' | head -n 500
+  echo 'till 9223372036854775807'
+} | "$PROGRAM" --seed 1 > odd
+[ "$(grep -c '^Nobody knows what that means' odd)" = 2 ]
+[ "$(tail -n 1 odd)" = '[Year 1, spring: 0 workers free]' ]
+
+# Everything fits an 80-column terminal.
+[ -z "$(awk 'length > 80' won lost odd)" ]
