@@ -60,7 +60,7 @@ pub fn recipe_table(edit page: Page, recipes: [Recipe]) {
 
     inputs = recipe.inputs.map(input => counted(input.count, input.material))
     tools = recipe.needs.map(need => "{graded(need)} {need.wear}")
-    rows.push([recipe.title(), makes, inputs.join(", "), tools.join(", ")])
+    rows.push([recipe.title(), makes, inputs.join(", "), tools.join(" ")])
   }
 
   page.columns(rows)
