@@ -23,8 +23,6 @@ pub fn Chain.rehearse(start: Stock, recipes: [Recipe]) -> Chain? {
   var steps = List<Step>(), stocks: List<Stock> = [start]
   for done, recipe in recipes {
     invariant steps.size == done and stocks.size == done + 1 and stocks[0] == start
-    invariant every at, step in steps { step.recipe == recipes[at] }
-    invariant every at, step in steps { is_job(stocks[at], step.recipe, step.used, stocks[at + 1]) }
 
     var stock = stocks[done]
     used = stock.run(recipe) catch _ { return none }

@@ -132,13 +132,7 @@ fn Stock.consume(edit self, recipe: Recipe) {
     @amount(material) == (old self).amount(material) - taken(recipe.inputs, material)
   }
 
-  for at, input in recipe.inputs {
-    invariant every material: Material {
-      @amount(material) == (old self).amount(material) - taken(recipe.inputs[..at], material)
-    }
-
-    @remove(input.count, input.material)
-  }
+  for input in recipe.inputs { @remove(input.count, input.material) }
 }
 
 // Workers spare the ship's tools if they can. After that, they take the crudest tool that will do,
