@@ -64,6 +64,7 @@ pub fn Colony.end_season(edit self) -> Toll {
   // Nobody dies while the stores hold enough.
   claim if (old @stock).amount(:food) >= 2 * old @settlers { result.starved == 0 }
   claim if (old @stock).amount(:planks) >= old @settlers { result.frozen == 0 }
+  claim @settlers >= old @settlers - result.starved - result.frozen
 
   is_winter = @season() == :winter
   (food, starved) = share_out(edit @stock, :food, ration, @settlers)
