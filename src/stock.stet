@@ -111,6 +111,10 @@ pub fn Stock.run(edit self, recipe: Recipe) -> List<Use> {
       any tool in @tools { is_fit(tool, later) }
     }
 
+    invariant every tool: Tool {
+      copies(@tools, tool) == copies(old @tools, tool) + turnover(used, tool)
+    }
+
     invariant every tool in @tools { is_kept(tool, old @tools) }
     invariant used.size == at
       and every i in 0..at { is_taken_from(used[i], recipe.needs[i], old @tools) }
@@ -169,6 +173,10 @@ fn wear_down(edit tools: List<Tool>, need: Need) -> Use {
     life(tools, kind) == life(old tools, kind) - if kind == need.kind { need.wear } else { 0 }
   }
 
+  claim every tool: Tool {
+    copies(tools, tool) == copies(old tools, tool) + turnover([result], tool)
+  }
+
   at = choose_tool(tools, need) else panic("a tool serves the need")
   tool = tools[at]
   if tool.left == need.wear { _ = tools.remove(at) } else { tools[at].left -= need.wear }
@@ -204,6 +212,14 @@ pub spec fn is_job(before: Stock, recipe: Recipe, used: [Use], after: Stock) -> 
     // The wear falls on tools that the colony had, and that were good enough.
     and used.size == recipe.needs.size
     and every at, need in recipe.needs { is_taken_from(used[at], need, before.tools) }
+    // It falls on the very tools that are reported. The rest stay as they were, and a new tool is
+    // unworn and the colony's own.
+    and every tool: Tool {
+      copies(after.tools, tool)
+        == copies(before.tools, tool)
+          + turnover(used, tool)
+          + if is_product(tool, recipe) { 1 } else { 0 }
+    }
     // No tool is mended, and the only new one is the recipe's.
     and every tool in after.tools {
       is_kept(tool, before.tools) or recipe.product == :tool(tool.model)
@@ -232,7 +248,26 @@ spec fn gained(recipe: Recipe, kind: Kind) -> Int {
 }
 
 spec fn is_taken_from(use: Use, need: Need, tools: [Tool]) -> Bool {
-  use.wear == need.wear and is_fit(use.tool, need) and is_kept(use.tool, tools)
+  use.wear == need.wear and is_fit(use.tool, need) and tools.has(use.tool)
+}
+
+// Tools have no names, so two are the same if their model, their wear and their origin are.
+pub spec fn copies(tools: [Tool], tool: Tool) -> Int { tools.count(other => other == tool) }
+
+// How many copies of a tool these uses hand back, less those that they took.
+spec fn turnover(used: [Use], tool: Tool) -> Int {
+  used.count(use => is_handed_back(use, tool)) - used.count(use => use.tool == tool)
+}
+
+// Every tool has some wear left, so nothing is handed back after a breakage.
+spec fn is_handed_back(use: Use, tool: Tool) -> Bool {
+  tool.model == use.tool.model
+    and tool.is_from_ship == use.tool.is_from_ship
+    and tool.left == use.tool.left - use.wear
+}
+
+spec fn is_product(tool: Tool, recipe: Recipe) -> Bool {
+  recipe.product == :tool(tool.model) and tool.left == tool.model.life and not tool.is_from_ship
 }
 
 // Whether this could be one of the earlier tools, perhaps more worn.
