@@ -1,5 +1,5 @@
 // What the adviser concludes about a colony's stock.
-import ./chain { Chain }
+import ./chain { Chain, spares_ship }
 import ./goods { Item, Model, essentials }
 import ./planner
 import ./reach { Reach, lost_means_lost }
@@ -16,7 +16,7 @@ pub fn judge(stock: Stock, item: Item) -> Verdict {
     chain.stocks[0] == stock and chain.makes(item)
   }
 
-  claim if result is :replaceable(chain) { stock.has(item) and not chain.leans_on_ship() }
+  claim if result is :replaceable(chain) { stock.has(item) and spares_ship(chain) }
 
   // The player is never told to give up on something that could still be made.
   claim if result is :lost {
@@ -59,7 +59,7 @@ pub fn renewal(stock: Stock) -> Chain? {
 
 pub spec fn is_renewal(stock: Stock, chain: Chain) -> Bool {
   chain.stocks[0] == stock
-    and not chain.leans_on_ship()
+    and spares_ship(chain)
     and every model in [Model.iron_axe, :iron_spade, :iron_hammer, :iron_saw, :forge] {
       stock.has(:tool(model)) and chain.makes(:tool(model))
     }

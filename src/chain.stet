@@ -2,7 +2,7 @@
 // jobs, in order, on a copy of the stock.
 import ./goods { Item }
 import ./recipes { Recipe }
-import ./stock { Stock, Use, is_job }
+import ./stock { Stock, Tool, Use, copies, is_fit, is_job }
 
 pub data Step { recipe: Recipe, used: List<Use> }
 
@@ -36,5 +36,37 @@ pub fn Chain.rehearse(start: Stock, recipes: [Recipe]) -> Chain? {
 pub fn Chain.makes(self, item: Item) -> Bool { @steps.any(step => step.recipe.item() == item) }
 
 pub fn Chain.leans_on_ship(self) -> Bool {
-  @steps.any(step => step.used.any(use => use.tool.is_from_ship))
+  claim result == not spares_ship(self)
+
+  prove every at, step in @steps {
+    is_home_job(@stocks[at], step.recipe, @stocks[at + 1]) == not step.leans_on_ship()
+  } by {
+    report_is_true(@stocks[at], step, @stocks[at + 1])
+  }
+
+  @steps.any(step => step.leans_on_ship())
+}
+
+fn Step.leans_on_ship(self) -> Bool { @used.any(use => use.tool.is_from_ship) }
+
+// What it means to do without the ship's tools, going by the stocks and not by the jobs' reports.
+pub spec fn spares_ship(chain: Chain) -> Bool {
+  every at, step in chain.steps {
+    is_home_job(chain.stocks[at], step.recipe, chain.stocks[at + 1])
+  }
+}
+
+// The colony has a tool of its own for each need, and the ship's tools come out as they went in.
+spec fn is_home_job(before: Stock, recipe: Recipe, after: Stock) -> Bool {
+  recipe.needs.all(need => any tool in before.tools {
+    is_fit(tool, need) and not tool.is_from_ship
+  })
+    and every tool: Tool {
+      if tool.is_from_ship { copies(after.tools, tool) == copies(before.tools, tool) }
+    }
+}
+
+proof fn report_is_true(before: Stock, step: Step, after: Stock) {
+  require is_job(before, step.recipe, step.used, after)
+  claim is_home_job(before, step.recipe, after) == not step.leans_on_ship()
 }
