@@ -92,6 +92,18 @@ pub fn Stock.run(edit self, recipe: Recipe) -> List<Use> {
   claim if fails { identical(self, old self) }
   claim if succeeds { is_job(old self, recipe, result, self) }
 
+  // The adviser goes by `item` to say what a chain makes.
+  claim if succeeds { @has(recipe.item()) }
+
+  claim if succeeds {
+    every at, need in recipe.needs { is_first_choice(result[at].tool, need, old @tools) }
+  }
+
+  // A new tool is at most one grade better than one of those that made it.
+  claim if succeeds and recipe.product is :tool(model) {
+    any use in result { model.quality <= use.tool.model.quality + 1 }
+  }
+
   // However the job goes, the colony never leaps a grade.
   claim every tool in @tools {
     any earlier in old @tools { tool.model.quality <= earlier.model.quality + 1 }
@@ -108,7 +120,9 @@ pub fn Stock.run(edit self, recipe: Recipe) -> List<Use> {
     }
 
     invariant every later in recipe.needs[at..] {
-      any tool in @tools { is_fit(tool, later) }
+      every tool in old @tools {
+        if is_fit(tool, later) { @tools.has(tool) }
+      }
     }
 
     invariant every tool: Tool {
@@ -118,6 +132,8 @@ pub fn Stock.run(edit self, recipe: Recipe) -> List<Use> {
     invariant every tool in @tools { is_kept(tool, old @tools) }
     invariant used.size == at
       and every i in 0..at { is_taken_from(used[i], recipe.needs[i], old @tools) }
+
+    invariant every i in 0..at { is_first_choice(used[i].tool, recipe.needs[i], old @tools) }
 
     used.push(wear_down(edit @tools, need))
   }
@@ -157,6 +173,7 @@ fn wear_down(edit tools: List<Tool>, need: Need) -> Use {
   // One tool that's good enough loses the stated wear, and breaks if that was all it had. The
   // others are untouched.
   claim result.wear == need.wear and is_fit(result.tool, need)
+  claim is_first_choice(result.tool, need, old tools)
   claim any at in 0..(old tools).size {
     (old tools)[at] == result.tool
       and if result.tool.left == need.wear {
@@ -185,6 +202,17 @@ fn wear_down(edit tools: List<Tool>, need: Need) -> Use {
 
 pub spec fn is_fit(tool: Tool, need: Need) -> Bool {
   tool.model.kind == need.kind and tool.model.quality >= need.quality and tool.left >= need.wear
+}
+
+// No tool that would do comes before the chosen one in the workers' order.
+spec fn is_first_choice(chosen: Tool, need: Need, tools: [Tool]) -> Bool {
+  every tool in tools { not (is_fit(tool, need) and is_taken_before(tool, chosen)) }
+}
+
+spec fn is_taken_before(a: Tool, b: Tool) -> Bool {
+  if a.is_from_ship != b.is_from_ship { return b.is_from_ship }
+  if a.model.quality != b.model.quality { return a.model.quality < b.model.quality }
+  a.left < b.left
 }
 
 pub spec fn is_equipped(stock: Stock, recipe: Recipe) -> Bool {
