@@ -2,7 +2,7 @@
 import ./adviser { is_renewal }
 import ./chain { Chain }
 import ./goods { Material, Model, essentials }
-import ./recipes { Recipe }
+import ./recipes { Count, Recipe }
 import ./stock { Lack, Stock, Use, is_equipped, is_job }
 
 pub type Season = spring | summer | autumn | winter
@@ -45,6 +45,7 @@ pub fn Colony.work(edit self, recipe: Recipe) -> List<Use> {
   }
 
   claim if fails { identical(self, old self) }
+  claim @settlers == old @settlers and @age == old @age
 
   if @busy == @settlers { fail Refusal.nobody_free }
   if @is_frozen_for(recipe) { fail Refusal.frozen_ground }
@@ -64,7 +65,27 @@ pub fn Colony.end_season(edit self) -> Toll {
   // Nobody dies while the stores hold enough.
   claim if (old @stock).amount(:food) >= 2 * old @settlers { result.starved == 0 }
   claim if (old @stock).amount(:planks) >= old @settlers { result.frozen == 0 }
-  claim @settlers >= old @settlers - result.starved - result.frozen
+
+  // The stores lose just the food and the planks that are reported.
+  claim every material: Material {
+    @stock.amount(material) == (old @stock).amount(material) - spent(result, material)
+  }
+
+  // Everyone is due 2 food, and in winter, those who haven't starved are due a plank.
+  spec ends_winter = old @age % 4 == 3
+  claim is_shared_out((old @stock).amount(:food), 2, old @settlers, result.food, result.starved)
+  claim if ends_winter {
+    living = old @settlers - result.starved
+    is_shared_out((old @stock).amount(:planks), 1, living, result.planks, result.frozen)
+  } else {
+    result.planks == 0 and result.frozen == 0
+  }
+
+  // The only gain is one newcomer, to two or more who have all lived through a winter.
+  spec deaths = result.starved + result.frozen
+  claim result.has_newcomer == (ends_winter and deaths == 0 and old @settlers >= 2)
+  claim @settlers == old @settlers - deaths + if result.has_newcomer { 1 } else { 0 }
+  claim @age == old @age + 1 and @busy == 0
 
   is_winter = @season() == :winter
   (food, starved) = share_out(edit @stock, :food, ration, @settlers)
@@ -90,6 +111,23 @@ fn share_out(edit stock: Stock, material: Material, share: Size, people: Size) -
   served = min(people, stock.amount(material) / share)
   stock.remove(served * share, material)
   (served * share, (people - served).ceil_div(2))
+}
+
+spec fn spent(toll: Toll, material: Material) -> Int {
+  match material {
+    :food => toll.food
+    :planks => toll.planks
+    else => 0
+  }
+}
+
+// Whole shares go out until everyone has one, or there isn't one left. Half of those who go without
+// die, rounded up.
+spec fn is_shared_out(store: Int, share: Count, people: Int, used: Int, deaths: Int) -> Bool {
+  unserved = people - used / share
+  used % share == 0
+    and (unserved == 0 or (unserved > 0 and store - used < share))
+    and unserved <= 2 * deaths <= unserved + 1
 }
 
 pub type Fate =

@@ -28,6 +28,13 @@ test "a winter with food and roofs for all brings one more worker" {
   expect colony.settlers == 5 and colony.year() == 2 and colony.season() == :spring
 }
 
+test "a newcomer takes at least two settlers" {
+  (before, after) = each((0, 0), (1, 1), (2, 3))
+  var colony = in_winter(before, 9, 9)
+  _ = colony.end_season()
+  expect colony.settlers == after
+}
+
 test "half of those who go without die, and the dead need no roof" {
   var colony = in_winter(6, 7, 1)
   expect colony.end_season()
