@@ -2,7 +2,7 @@
 import ./chain { Chain, spares_ship }
 import ./goods { Item, Model, essentials }
 import ./planner
-import ./reach { Reach, lost_means_lost }
+import ./reach { Reach, no_chain_makes }
 import ./stock { Stock }
 
 pub type Verdict =
@@ -19,22 +19,10 @@ pub fn judge(stock: Stock, item: Item) -> Verdict {
   claim if result is :replaceable(chain) { stock.has(item) and spares_ship(chain) }
 
   // The player is never told to give up on something that could still be made.
-  claim if result is :lost {
-    every chain: Chain {
-      if chain.stocks[0] == stock { not chain.makes(item) }
-    }
-  }
+  claim if result is :lost { no_chain_makes(stock, item) }
 
   reach = Reach(stock)
-  if reach.is_lost(item) {
-    prove every chain: Chain {
-      if chain.stocks[0] == stock { not chain.makes(item) }
-    } by {
-      if chain.stocks[0] == stock { lost_means_lost(reach, chain, item) }
-    }
-
-    return :lost
-  }
+  if reach.is_lost(item) { return :lost }
 
   chain = home_chain(stock, [item]) else find_chain(stock, reach, [item]) else return :in_doubt
   if stock.has(item) and not chain.leans_on_ship() {

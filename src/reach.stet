@@ -37,7 +37,26 @@ fn might_meet(stock: Stock, open: [Recipe], need: Need) -> Bool {
 }
 
 // Whether the colony can never make any more of this.
-pub fn Reach.is_lost(self, item: Item) -> Bool { not @open.any(recipe => recipe.item() == item) }
+pub fn Reach.is_lost(self, item: Item) -> Bool {
+  claim if result { no_chain_makes(@stock, item) }
+
+  prove every chain: Chain {
+    if chain.stocks[0] == @stock {
+      every step in chain.steps { @open.has(step.recipe) }
+    }
+  } by {
+    if chain.stocks[0] == @stock { stays_within(self, chain, chain.steps.size) }
+  }
+
+  not @open.any(recipe => recipe.item() == item)
+}
+
+// What it means to be lost for good. A chain can be of any length.
+pub spec fn no_chain_makes(stock: Stock, item: Item) -> Bool {
+  every chain: Chain {
+    if chain.stocks[0] == stock { not chain.makes(item) }
+  }
+}
 
 // One link in the story of a loss: the recipe can never have this.
 pub data Obstacle { recipe: Recipe, lack: Lack }
@@ -60,14 +79,6 @@ pub fn Reach.trace(self, item: Item) -> List<Obstacle> {
 
 fn Reach.lasting_lack(self, recipe: Recipe) -> Lack? {
   @stock.lacks(recipe).last_where(lack => not @open.any(maker => lack.is_met_by(maker)))
-}
-
-// No chain of recipes, however long, makes something that's called lost.
-pub proof fn lost_means_lost(reach: Reach, chain: Chain, item: Item) {
-  require chain.stocks[0] == reach.stock, reach.is_lost(item)
-  claim not chain.makes(item)
-
-  stays_within(reach, chain, chain.steps.size)
 }
 
 // Whether all that's in a later stock was there at the start, or comes from an open recipe.

@@ -1,8 +1,8 @@
 // What the colony is one breakage away from losing.
-import ./goods { Item, items }
+import ./goods { Item, Material, items }
 import ./planner
-import ./reach { Reach }
-import ./stock { Stock, Tool }
+import ./reach { Reach, no_chain_makes }
+import ./stock { Stock, Tool, copies }
 
 // If the tool broke now, the items in `lost` could never be made again, and the adviser would no
 // longer know a way to make those in `in_doubt`.
@@ -10,6 +10,11 @@ pub data Risk { tool: Tool, lost: List<Item>, in_doubt: List<Item>, afterward: R
 
 // Returns a risk for each tool that the colony can't do without, beginning with the most worn.
 pub fn find(stock: Stock) -> List<Risk> {
+  claim every risk in result {
+    is_after_breakage(stock, risk.tool, risk.afterward.stock)
+      and every item in risk.lost { no_chain_makes(risk.afterward.stock, item) }
+  }
+
   reach = Reach(stock)
   hopes = items.filter(item => not reach.is_lost(item))
   plans = hopes.filter(item => has_plan(reach, item))
@@ -28,3 +33,12 @@ pub fn find(stock: Stock) -> List<Risk> {
 }
 
 fn has_plan(reach: Reach, item: Item) -> Bool { planner.propose(reach, [item]) is not none }
+
+// One copy of the tool has gone, and nothing else has changed.
+spec fn is_after_breakage(before: Stock, broken: Tool, after: Stock) -> Bool {
+  after.planet == before.planet
+    and every material: Material { after.amount(material) == before.amount(material) }
+    and every tool: Tool {
+      copies(after.tools, tool) == copies(before.tools, tool) - if tool == broken { 1 } else { 0 }
+    }
+}
