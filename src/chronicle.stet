@@ -1,5 +1,5 @@
 // What the player is told about the colony: how it stands, what its workers did, and how it ends.
-import ./colony { Colony, Fate, Refusal, Toll, ration, roof_planks }
+import ./colony { Colony, Fate, Refusal, Toll, has_earned, ration, roof_planks }
 import ./goods { Material }
 import ./page { Page, counted, graded, listed, stars, tool_name }
 import ./recipes { Recipe }
@@ -88,6 +88,9 @@ pub fn season_end(edit page: Page, toll: Toll) {
 }
 
 pub fn ending(edit page: Page, colony: Colony, fate: Fate) {
+  // No command can announce a victory or a defeat that isn't so.
+  proved require has_earned(colony, fate)
+
   page.gap()
   page.say(match fate {
     :renewed(_) => """

@@ -2,6 +2,7 @@
 import ./adviser { is_renewal }
 import ./chain { Chain }
 import ./goods { Material, Model, essentials }
+import ./reach { no_chain_makes }
 import ./recipes { Count, Recipe }
 import ./stock { Lack, Stock, Use, is_equipped, is_job }
 
@@ -135,9 +136,17 @@ pub type Fate =
   | stranded(Model)  // This essential can never be made.
   | perished
 
+pub spec fn has_earned(colony: Colony, fate: Fate) -> Bool {
+  match fate {
+    :renewed(chain) => colony.settlers > 0 and is_renewal(colony.stock, chain)
+    :stranded(model) => essentials.has(model) and no_chain_makes(colony.stock, :tool(model))
+    :perished => colony.settlers == 0
+  }
+}
+
 // Returns none while the story could still go either way.
 pub fn Colony.fate(self) -> Fate? {
-  claim if result is some(:renewed(chain)) { is_renewal(@stock, chain) }
+  claim if result is some(fate) { has_earned(self, fate) }
   claim if result is some(:stranded(_)) {
     every chain: Chain { not is_renewal(@stock, chain) }
   }

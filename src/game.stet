@@ -2,7 +2,7 @@
 import ./adviser
 import ./briefing
 import ./chronicle
-import ./colony { Colony, Fate }
+import ./colony { Colony, Fate, has_earned }
 import ./commands { ColonyOrder, Command, Mistake, ShipOrder }
 import ./counsel
 import ./hold { Hold }
@@ -166,6 +166,8 @@ fn Game.obey_ashore(edit self, edit page: Page, order: ColonyOrder) {
 }
 
 fn Game.finish(edit self, edit page: Page, fate: Fate) {
+  proved require @phase is :settling(turn) and has_earned(turn.colony, fate)
+
   colony = @colony()
   match fate {
     :renewed(chain) => {
