@@ -38,6 +38,9 @@ pub fn Hold.count(self, cargo: Cargo) -> Size { @packed.count(other => other == 
 
 // Returns false if there's no room.
 pub fn Hold.pack(edit self, cargo: Cargo) -> Bool {
+  claim result == ((old @packed).sum(other => other.crates) + cargo.crates <= 30)
+  claim @packed == if result { old @packed + [cargo] } else { old @packed }
+
   if cargo.crates > @room() { return false }
   @packed.push(cargo)
   true
@@ -64,6 +67,9 @@ pub fn Hold.suggested(planet: Planet) -> Hold {
 }
 
 pub fn Hold.land(self) -> Colony {
+  // Otherwise a packed tool could count toward victory.
+  claim every tool in result.stock.tools { tool.is_from_ship }
+
   tools = @packed.filter_map(cargo => {
     :tool(model, left) = cargo.contents else return none
     Tool { model, left, is_from_ship: true }
