@@ -1,5 +1,7 @@
+import ./explorer { explore }
 import ./goods { items }
-import ./samples { Sample, gentle, harsh, made, shipped, stock_of, worn }
+import ./samples { Sample, gentle, harsh, lean_stock, made, shipped, stock_of, worn }
+import ./recipes { Recipe }
 
 test "a tool is replaceable only if the colony has one, and needs nothing of the ship's" {
   stock = stock_of(gentle, [made(:stone_axe), shipped(:iron_saw, 9)])
@@ -40,4 +42,75 @@ test "what's replaceable could be made even if the ship's tools vanished" (sampl
     for step in chain.steps { expect stock.run(step.recipe) == step.used }
     expect stock.has(item)
   }
+}
+
+test "the ship's tools never hide a chain of the colony's own" {
+  for seed in 0..300 {
+    stock = lean_stock(seed)
+    for item in items {
+      if judge(stock.without_ship_tools(), item) is not :replaceable(_) { continue }
+      expect judge(stock, item) is :replaceable(_)
+    }
+  }
+}
+
+// How many chains the adviser found, and how many more a slower search did.
+type Score { found: Int = 0, missed: Int = 0 }
+
+fn Score.add(edit self, stock: Stock, goals: [Item], is_found: Bool) {
+  if is_found {
+    @found += 1
+  } else if (look_ahead(stock, goals) else explore(stock, goals)) is some(jobs) {
+    chain = Chain.rehearse(stock, jobs) else panic("the slower search's jobs run")
+    expect goals.all(goal => chain.makes(goal))
+    @missed += 1
+  }
+}
+
+// Asks the planner again after each job that could come first.
+fn look_ahead(stock: Stock, goals: [Item]) -> List<Recipe>? {
+  for first in Recipe.all {
+    var after = copy stock
+    _ = after.run(first) catch _ { continue }
+    if planner.propose(Reach(after), goals) is some(rest) { return [first] + rest }
+  }
+
+  none
+}
+
+const all_five = essentials.map(model => Item.tool(model))
+
+// The bounds in these two tests are today's exact scores, so one more miss fails.
+test "the adviser seldom doubts what a slower search can make" {
+  set_time_limit(240s)
+  var score = Score {}
+  for seed in 0..1000 {
+    stock = lean_stock(seed)
+    for item in items {
+      verdict = judge(stock, item)
+      if verdict is not :lost { score.add(stock, [item], verdict is not :in_doubt) }
+    }
+  }
+
+  expect score.found >= 12_009 and score.missed <= 1
+}
+
+test "the adviser seldom misses a victory that a slower search can find" {
+  set_time_limit(240s)
+  var score = Score {}
+  for seed in 0..500 {
+    stock = lean_stock(seed, essentials)
+    score.add(stock.without_ship_tools(), all_five, renewal(stock) is not none)
+  }
+
+  expect score.found >= 451 and score.missed <= 3
+}
+
+// It has a budget, so it can miss too. If it found little, the scores above would mean little.
+test "the explorer finds nearly every victory by itself" {
+  set_time_limit(240s)
+  stocks = List.filled_by(60, seed => lean_stock(seed, essentials).without_ship_tools())
+  won = stocks.filter(stock => renewal(stock) is not none)
+  expect won.size >= 54
+  expect won.count(stock => explore(stock, all_five) is none) <= 2
 }

@@ -1,4 +1,5 @@
 // Planets, tools and stocks that the tests share.
+import random
 import ./goods { Material, Model, Wear }
 import ./planet { Planet }
 import ./stock { Stock, Tool }
@@ -29,6 +30,25 @@ pub fn Sample.stock(self) -> Stock {
   tools = @tools.map(((model, left, is_from_ship)) => Tool { model, left, is_from_ship })
   var stock = Stock(Planet.from_seed(@seed), tools)
   for (count, material) in @goods { stock.add(count, material) }
+  stock
+}
+
+// A colony in trouble, which is the same on every run. It has its own worn tools of these models, a
+// few others, and a little of some materials.
+pub fn lean_stock(seed: Int, own: [Model] = []) -> Stock {
+  var rng = random.new(u64(seed))
+  var tools = own.map(model => worn(model, 1 + rng.below(8)))
+  for _ in 0..=rng.below(5) {
+    model = Model.all[rng.below(Model.all.size)]
+    is_from_ship = model.quality == 3 and model != :forge and rng.below(2) == 0
+    tools.push(Tool { model, left: 1 + rng.below(8), is_from_ship })
+  }
+
+  var stock = Stock(Planet.from_seed(u64(rng.below(10_000))), tools)
+  for material in Material.all {
+    if rng.below(3) == 0 { stock.add(1 + rng.below(6), material) }
+  }
+
   stock
 }
 
