@@ -32,7 +32,12 @@ pub fn find(stock: Stock) -> List<Risk> {
   risks.sorted_by(risk => risk.tool.left)
 }
 
-fn has_plan(reach: Reach, item: Item) -> Bool { planner.propose(reach, [item]) is not none }
+// The planner can miss a chain with the ship's tools that it finds without them. The adviser's
+// verdicts try both, so this has to as well.
+fn has_plan(reach: Reach, item: Item) -> Bool {
+  planner.propose(reach, [item]) is not none
+    or planner.propose(Reach(reach.stock.without_ship_tools()), [item]) is not none
+}
 
 // One copy of the tool has gone, and nothing else has changed.
 spec fn is_after_breakage(before: Stock, broken: Tool, after: Stock) -> Bool {

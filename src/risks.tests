@@ -1,5 +1,6 @@
 import ./adviser { judge }
-import ./samples { Sample, gentle, harsh, made, shipped, stock_of }
+import ./planet { Planet }
+import ./samples { Sample, gentle, harsh, lean_stock, made, shipped, stock_of, worn }
 
 test "the last saw holds up everything of metal, and nothing of stone" {
   stock = stock_of(gentle, [made(:stone_axe), made(:stone_axe), shipped(:iron_saw, 4)])
@@ -35,4 +36,33 @@ test "it warns of every loss that one breakage would bring, and of no other" (sa
 test "a century's hoard of tools doesn't hide the last saw" {
   hoard = List.filled(5000, made(:stone_axe)) + [shipped(:iron_saw, 1)]
   expect find(stock_of(harsh, hoard)).map(risk => risk.tool) == [shipped(:iron_saw, 1)]
+}
+
+fn check_doubts(stock: Stock) {
+  risks = find(stock)
+  expect risks.map(risk => risk.tool.left).is_sorted()
+  planned = items.filter(item => judge(stock, item) is :replaceable(_) | :within_reach(_))
+  for at, tool in stock.tools {
+    in_doubt = planned.filter(item => judge(stock.without_tool(at), item) is :in_doubt)
+    expect risks.filter(risk => risk.tool == tool).flat_map(risk => risk.in_doubt) == in_doubt
+  }
+}
+
+test "it warns of just the doubts that the adviser would have after a breakage" {
+  set_time_limit(120s)
+  for seed in 0..100 { check_doubts(lean_stock(seed)) }
+}
+
+test "there's no doubt about a chain that's only found by leaving the ship's tools out" {
+  planet = Planet { resources: [:soapstone, :hardwood, :waterfall, :black_sand] }
+  tools = [
+    worn(:stone_axe, 6),
+    worn(:furnace, 3),
+    worn(:copper_saw, 7),
+    worn(:iron_spade, 4),
+    worn(:forge, 1),
+    shipped(:iron_spade, 6),
+    worn(:copper_hammer, 2),
+  ]
+  check_doubts(stock_of(planet, tools, [(3, :bricks), (1, :ore), (2, :iron)]))
 }
