@@ -1,5 +1,8 @@
-import ./commands
-import ./samples { Sample, gentle, harsh, made, shipped, stock_of }
+import ./goods { Kind, items }
+import ./planet { Planet }
+import ./reader { printed_jobs, unwrapped }
+import ./samples { Sample, gentle, harsh, lean_stock, made, shipped, stock_of, worn }
+import ./stock { Tool }
 
 fn plan_text(stock: Stock, item: Item) -> Text {
   var page = Page()
@@ -26,17 +29,9 @@ test "a plan works when it's typed in just as it was printed" (sample: Sample, i
   var stock = sample.stock()
   if judge(stock, item) is :in_doubt | :lost { return }
 
-  var made_items = List<Item>()
-  text = plan_text(stock, item)
-  for row in text.lines().filter(line => line.starts_with("  ")) {
-    for order in row.split(',').filter(part => not part.is_blank()) {
-      :ashore(:work(recipe, times)) = commands.parse(order) else panic("that isn't a job")
-      for _ in 0..times { _ = stock.run(recipe) }
-      made_items.push(recipe.item())
-    }
-  }
-
-  expect made_items.has(item)
+  jobs = printed_jobs(plan_text(stock, item))
+  for job in jobs { _ = stock.run(job) }
+  expect jobs.any(job => job.item() == item)
 }
 
 test "the advice traces a breakage to what it would cost" {
@@ -47,4 +42,116 @@ test "the advice traces a breakage to what it would cost" {
   )
   expect page.text.contains("Why: 'saw planks' needs saw**;")
   expect not page.text.contains("replaceable, in")
+}
+
+fn advice_text(stock: Stock) -> Text {
+  var page = Page()
+  advise(edit page, stock)
+  unwrapped(page.text)
+}
+
+table opening_words(verdict: Verdict) -> Str {
+  :replaceable(_)  => "replaceable,"
+  :within_reach(_) => "within reach,"
+  :in_doubt        => "IN DOUBT:"
+  :lost            => "LOST:"
+}
+
+test "a plan gives the verdict in its own words, and speaks of loss only for what's lost" {
+  set_time_limit(120s)
+  var heard = Set<Text>()
+  for seed in 0..100 {
+    stock = lean_stock(seed)
+    for item in items {
+      (verdict, text) = (judge(stock, item), plan_text(stock, item))
+      expect text.starts_with("{item.title()}: {opening_words(verdict)}")
+      for word in ["lost", "ever", "why:"] {
+        expect text.lower_ascii().contains(word) == (verdict is :lost)
+      }
+
+      if verdict is :replaceable(_) | :within_reach(_) { check_printed_chain(stock, item, text) }
+      heard.add(opening_words(verdict))
+    }
+  }
+
+  expect heard.size == 4
+}
+
+// Follows a plan, and compares what happens with all that the plan says.
+fn check_printed_chain(stock: Stock, item: Item, text: Str) {
+  (jobs, words) = (printed_jobs(text), unwrapped(text))
+  var after = copy stock
+  for job in jobs { _ = after.run(job) }
+  expect jobs.any(job => job.item() == item) and words.contains(", in {jobs.size} job")
+
+  var is_ship_worn = false
+  for kind in Kind.all {
+    (had, left) = (ship_wear(stock, kind), ship_wear(after, kind))
+    expect words.contains("{kind} {had - left} of {had}") == (left < had)
+    if left < had { is_ship_worn = true }
+  }
+
+  expect words.contains("with the ship's tools") == is_ship_worn
+  expect words.contains("replaceable") == (stock.has(item) and not is_ship_worn)
+}
+
+fn ship_wear(stock: Stock, kind: Kind) -> Int {
+  stock.tools.sum(tool => if tool.is_from_ship and tool.model.kind == kind { tool.left } else { 0 })
+}
+
+test "the ledger gives each essential's verdict, and keeps a breakage's doubts from its losses" {
+  set_time_limit(120s)
+  var doubts = 0
+  for seed in 0..100 {
+    stock = lean_stock(seed)
+    paragraphs = advice_text(stock).split_text(" If the ").map(paragraph => copy paragraph)
+    for model in essentials {
+      expect paragraphs[0].contains("{model.title()} {opening_words(judge(stock, :tool(model)))}")
+    }
+
+    found = risks.find(stock)
+    expect paragraphs.size == 1 + found.size
+    expect paragraphs[0].contains("Nothing is one breakage") == found.is_empty()
+    for at, risk in found {
+      paragraph = paragraphs[at + 1]
+      expect paragraph.starts_with("{tool_name(risk.tool)} ({risk.tool.left} left) broke now,")
+      expect listed_after(paragraph, "you could never make: ") == risk.lost
+      expect listed_after(paragraph, "she would know no way to make: ") == risk.in_doubt
+      doubts += risk.in_doubt.size
+    }
+  }
+
+  expect doubts > 0
+}
+
+fn listed_after(paragraph: Str, label: Str) -> List<Item> {
+  rest = paragraph.cut_text(label).1 else return []
+  rest.cut_text(" Why:").0
+    .split_text(", ")
+    .map(name => items.first_where(item => item.title() == name) else panic("that isn't an item"))
+}
+
+test "she says when five chains don't add up to one" {
+  missing = "She has no one chain for all five yet."
+  tools = essentials.map(model => worn(model, 2))
+  stock = stock_of(harsh, tools, [(2, :iron), (1, :fuel), (6, :bricks), (1, :bellows)])
+  expect adviser.renewal(stock) is none and advice_text(stock).contains(missing)
+  expect not advice_text(stock_of(harsh, tools, [(1, :iron), (1, :fuel)])).contains(missing)
+}
+
+// The bellows here take two jobs' worth of planks.
+fn warning_with(saws: [Tool]) -> Text {
+  planet = Planet { resources: [:clay_banks, :peat_moor, :waterfall, :native_copper, :bog_iron] }
+  var page = Page()
+  warn(edit page, stock_of(planet, saws + [made(:stone_axe), made(:stone_axe)]))
+  unwrapped(page.text)
+}
+
+test "her warning names the essentials that she can't make, and the tools that can't be spared" {
+  no_way = "The adviser sees no way to make: iron axe, iron spade, iron hammer, iron saw, forge"
+  no_spare = "The adviser says you can't spare the iron saw"
+  expect warning_with([made(:iron_saw), made(:iron_saw)]) == ""
+  expect warning_with([made(:iron_saw)]) == "{no_spare} (30 left)."
+  expect warning_with([worn(:iron_saw, 1)]) == "{no_way} {no_spare} (1 left)."
+  expect warning_with([]) == no_way
 }
