@@ -1,4 +1,6 @@
-import ./goods { Item }
+import ./goods { Item, Material }
+import ./reader { printed_jobs }
+import ./samples { every_planet, gentle, harsh, lean_stock, made, stock_of, worn }
 import ./steward
 
 // Plays these lines on planet 1, and returns the reply to the last.
@@ -136,4 +138,97 @@ fn check_straying(seed: u64, followed: u8, moves: [Move]) {
     if game.is_over() { break }
     expect page.text.ends_with(" free]\n")
   }
+}
+
+fn Game.reply(edit self, line: Str) -> Text {
+  var page = Page()
+  @answer(edit page, line)
+  page.text
+}
+
+fn settled(colony: Colony) -> Game { Game { phase: :settling(Turn { colony }) } }
+
+test "each planet's victory shows a chain that remakes all five without the ship's tools" {
+  set_time_limit(240s)
+  for planet in every_planet() {
+    var colony = Hold.suggested(planet).land(), game = Game { phase: :packing(Hold(planet)) }
+    var text = game.reply("suggest, land")
+    for order in steward.play(edit colony) {
+      text = game.reply(order)
+
+      // On some planets the steward loses settlers, which the game asks about first.
+      if text.starts_with("Settlers would die") { text = game.reply(order) }
+    }
+
+    expect text.contains("VICTORY in season {colony.age + 1}, with {colony.settlers} settler")
+    expect game.is_over()
+
+    var stock = colony.stock.without_ship_tools()
+    jobs = printed_jobs(text)
+    for job in jobs { _ = stock.run(job) }
+    expect [Recipe.iron_axe, :iron_spade, :iron_hammer, :iron_saw, :forge].all(job => jobs.has(job))
+  }
+}
+
+test "the adviser gives her warning on landing, in look, and at the start of a season" {
+  start = "pack 2 axes, pack saw, pack 9 food, land"
+  warning = "The adviser says you can't spare the ship's saw"
+  expect reply([start]).contains("{warning} (8 left).\n")
+  expect reply([start, "chop, saw planks", each("look", "end")]).contains("{warning} (7 left).\n")
+  expect reply(["land", "land", "look"]).contains("The adviser sees no way to make: iron axe,")
+}
+
+test "the adviser judges the hold in orbit, and the colony as it is after each job" {
+  expect reply(["pack axe", "plan planks"]).starts_with("planks: LOST")
+  expect reply(["pack axe, pack saw", "plan planks"]).contains("in 2 jobs")
+  expect reply(["suggest, land, chop", "plan planks"]).contains("in 1 job ")
+  expect reply(["pack axe, pack saw, land, chop", "advise"]).contains("If the ship's axe (9 left)")
+}
+
+test "jobs lists just the orders that would be carried out, in every season" {
+  set_time_limit(120s)
+  for seed in 0..60 {
+    var stock = lean_stock(seed)
+    stock.add(6, :food)
+    var colony = Colony(stock, 1)
+    for _ in 0..seed % 4 { _ = colony.end_season() }
+
+    var game = settled(colony)
+    rows = game.reply("jobs").cut_text("\n\n").0.lines().map(row => copy row.cut_text("  ").0)
+    expect rows[1..] == Recipe.all.map(recipe => recipe.title()).filter(order => {
+      var trial = settled(colony)
+      trial.reply(order).starts_with("Made ")
+    })
+  }
+}
+
+test "a defeat says what was lost and why, or that nobody is left" {
+  stranded = reply(["pack axe, pack saw, pack settler, pack 9 food, land", "fell 5", "end"])
+  expect stranded.contains("""
+    The adviser closes her ledger. The forge is lost.
+      Why: 'forge' needs hammer**; 'copper hammer' needs hammer*; 'stone hammer'
+      needs axe*; 'stone axe' needs hammer*.
+
+    DEFEAT after 1 season. No new forge can ever be made here.
+    """)
+  expect reply(["suggest, land", "end", "end", "end", "end", "end", "end"])
+    .contains("1 of hunger.\n\nDEFEAT after 3 seasons. Nobody is left")
+}
+
+test "a colony isn't defeated while its essentials are only in doubt" {
+  stock = stock_of(
+    harsh,
+    [made(:stone_axe), made(:iron_spade), made(:iron_hammer), worn(:iron_saw, 1)],
+    [(9, :food)],
+  )
+  var game = settled(Colony(stock, 2))
+  expect game.reply("plan forge").contains("IN DOUBT")
+  expect not game.reply("chop, end").contains("ever") and not game.is_over()
+}
+
+test "a colony that can still build forges is defeated if another essential is lost" {
+  stores: List<(Size, Material)> = [(9, :food), (2, :iron), (6, :bricks), (1, :bellows)]
+  var game = settled(Colony(stock_of(gentle, [made(:iron_hammer)], stores), 2))
+  expect game.reply("plan forge").contains("within reach")
+  expect game.reply("end").contains("DEFEAT after 1 season. No new iron saw")
 }
