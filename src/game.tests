@@ -1,5 +1,7 @@
-import ./goods { Item, Material }
-import ./reader { printed_jobs }
+import random
+import ./goods { Item, Material, items }
+import ./ledger { Ledger }
+import ./reader { printed_jobs, unwrapped }
 import ./samples { every_planet, gentle, harsh, lean_stock, made, stock_of, worn }
 import ./steward
 
@@ -231,4 +233,101 @@ test "a colony that can still build forges is defeated if another essential is l
   var game = settled(Colony(stock_of(gentle, [made(:iron_hammer)], stores), 2))
   expect game.reply("plan forge").contains("within reach")
   expect game.reply("end").contains("DEFEAT after 1 season. No new iron saw")
+}
+
+// A game, played beside the plain model. `given_up` is all that the adviser has called lost at the
+// start of a season, when it's too late for `undo`.
+type Audit {
+  game: Game,
+  ledger: Ledger,
+  past: List<Ledger> = [],
+  is_warned: Bool = false,
+  given_up: List<Item> = [],
+  transcript: Text = "",
+}
+
+fn Audit.reply(edit self, line: Str) -> Text {
+  text = unwrapped(@game.reply(line))
+  @transcript += text
+  text
+}
+
+fn Audit.work(edit self, recipe: Recipe, times: Int) {
+  var rest = @reply("{recipe.title()} {times}")
+  for _ in 0..times {
+    before = @ledger
+    report = @ledger.work(recipe) else break
+    expect rest.starts_with(report) and not @given_up.has(recipe.item())
+    @past.push(before)
+    @is_warned = false
+    rest = copy rest.trim_prefix(report).trim()
+    if rest.starts_with("Now no new") or rest.starts_with("The adviser comes running") { break }
+  }
+
+  expect not rest.contains("Made ")
+}
+
+fn Audit.undo(edit self) {
+  expect @reply("undo").starts_with("No job has been done") == @past.is_empty()
+  @ledger = @past.pop() else return
+  @is_warned = false
+}
+
+fn Audit.end(edit self) {
+  var next = copy @ledger
+  (report, text) = (next.end(), @reply("end"))
+  @is_warned = next.settlers < @ledger.settlers and not @is_warned
+  if @is_warned {
+    expect text.starts_with("Settlers would die: " + (report.cut_text("its dead: ").1 else "?"))
+    return
+  }
+
+  @ledger = next
+  @past.clear()
+  if @game.is_over() {
+    expect text.starts_with(report) and text.contains("Nobody is left") == (@ledger.settlers == 0)
+    return
+  }
+
+  expect text.starts_with("{report} {@ledger.status()}") and @ledger.settlers > 0
+  for item in items {
+    if @game.reply("plan {item.title()}").contains("LOST") { @given_up.push_unique(item) }
+  }
+}
+
+fn audit_random_game(seed: u64) -> Text {
+  var rng = random.new(seed), stock = Hold.suggested(Planet.from_seed(seed)).land().stock
+  for material in Material.all { stock.add(rng.below(8), material) }
+
+  // A colony with those stores reaches the later jobs, but it takes a lean one to get stranded.
+  if seed % 4 == 0 { stock = lean_stock(Int(seed)).without_ship_tools() }
+  stock.add(rng.below(60), :food)
+
+  settlers = 1 + rng.below(6)
+  var audit = Audit { game: settled(Colony(stock, settlers)), ledger: Ledger(stock, settlers) }
+  for _ in 0..120 {
+    match rng.below(10) {
+      0 => audit.undo()
+      1 | 2 => audit.end()
+      else => audit.work(Recipe.all[rng.below(Recipe.all.size)], 1 + rng.below(2))
+    }
+
+    if audit.game.is_over() { break }
+    expect audit.transcript.ends_with(audit.ledger.prompt())
+    if rng.below(5) == 0 {
+      expect audit.reply("look").starts_with(audit.ledger.status())
+    }
+  }
+
+  audit.transcript
+}
+
+test "what the player reads of jobs, undo and seasons agrees with a plain model" {
+  set_time_limit(240s)
+  transcripts = List.filled_by(100, seed => audit_random_game(u64(seed)))
+  events = [
+    "BREAKS!", "taken back", "hunger and", "comes of age", "Nothing grows", "is lost",
+    "Nobody is left", "Year 3",
+  ]
+  expect events.filter(event => not transcripts.any(text => text.contains(event))) == []
 }
