@@ -31,6 +31,27 @@ test "an order that doesn't fit packs nothing, and stops its line" {
     """
 }
 
+test "the hold can be filled to its last crate, and unpacking is all or none" {
+  expect reply(["pack 5 saws"]) == "Aboard: saw x5.\n[In orbit: 0 crates free]\n"
+  expect reply(["pack 2 saws", "unpack 3 saws"])
+    == "There isn't that much aboard.\n[In orbit: 18 crates free]\n"
+  expect reply(["pack 2 saws", "unpack 2 saws"])
+    == "The hold is empty.\n[In orbit: 30 crates free]\n"
+}
+
+test "the quartermaster starts from an empty hold" {
+  expect reply(["pack 3 copper", "suggest"]) == reply(["suggest"])
+}
+
+test "the game is played on the seed's planet" (seed: u64) {
+  var page = Page()
+  expect Game.start(edit page, seed).colony().stock.planet == Planet.from_seed(seed)
+}
+
+test "help gives the true cost of meals and roofs" {
+  expect unwrapped(reply(["help"])).contains("Each eats 2 food a season, and needs 1 plank for")
+}
+
 test "any cargo can land, but a hopeless one has to be asked for twice" {
   warning = "The adviser sees no way to win with this cargo."
   expect reply(["land"]).starts_with(warning)
@@ -55,6 +76,21 @@ test "a job reports its wear, and a refusal says what's missing" {
     [Year 1, spring: 3 workers free]
 
     """
+}
+
+test "each kind of refusal gives its own reason" {
+  (earlier, order, reason) = each(
+    ("suggest", "chop", "You have to 'land' first."),
+    ("suggest, land", "dig clay", "'dig clay' needs a planet with clay banks."),
+    ("suggest, land, chop 6", "chop", "Nobody is free."),
+    ("suggest, land, plough 4, end, end, end", "till", "Nothing grows in winter."),
+    (
+      "suggest, land, cut peat",
+      "iron axe",
+      "'iron axe' needs 1 iron (you have 0) and one hearth*** with 1 wear left.",
+    ),
+  )
+  expect reply([earlier, order]).starts_with(reason)
 }
 
 test "a season's end shows the tools, the stores and what's due" {

@@ -13,6 +13,7 @@ test "it plays until the player quits or the input ends" with scenarios {
 test "the seed is optional, and has to be a whole number" with scenarios {
   scenarios.run(main, autostart: false, () => {
     expect run_command("").stdout.contains("Below lies planet")
+    expect run_command("--seed 123456").stdout.contains("Below lies planet 123456.")
     expect run_command("--seed mars").exit_code == 2
   })
 }
