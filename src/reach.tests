@@ -1,5 +1,5 @@
 import ./goods { items }
-import ./samples { Sample, gentle, harsh, made, shipped, stock_of }
+import ./samples { Sample, gentle, harsh, lean_stock, made, shipped, stock_of }
 
 fn lost_items(stock: Stock) -> List<Text> {
   reach = Reach(stock)
@@ -35,5 +35,27 @@ test "every link of a trail is something that the colony lacks" (sample: Sample)
   reach = Reach(sample.stock())
   for item in items.filter(item => reach.is_lost(item)) {
     expect reach.trace(item).all(link => reach.stock.lacks(link.recipe).has(link.lack))
+  }
+}
+
+// The proofs would allow a Reach that called nothing lost, and then a hopeless game wouldn't end.
+test "whatever isn't lost could be made, if jobs used nothing up" {
+  for seed in 0..300 {
+    start = lean_stock(seed)
+    var tools = copy start.tools, stores = List<(Size, Material)>(), unmade = copy items
+    for material in Material.all { stores.push((start.amount(material), material)) }
+    loop {
+      stock = stock_of(start.planet, tools, stores)
+      next = Recipe.all.first_where(
+        recipe => unmade.has(recipe.item()) and stock.lacks(recipe).is_empty()
+      ) else break
+      unmade.retain(item => item != next.item())
+      match next.item() {
+        :tool(model) => tools.push(made(model))
+        :material(material) => stores.push((99, material))
+      }
+    }
+
+    expect lost_items(start) == unmade.map(item => item.title())
   }
 }
