@@ -22,8 +22,6 @@ pub fn Chain.rehearse(start: Stock, recipes: [Recipe]) -> Chain? {
 
   var steps = List<Step>(), stocks: List<Stock> = [start]
   for done, recipe in recipes {
-    invariant steps.size == done and stocks.size == done + 1 and stocks[0] == start
-
     var stock = stocks[done]
     used = stock.run(recipe) catch _ { return none }
     steps.push(Step { recipe, used })

@@ -111,8 +111,10 @@ proof fn job_stays_within(reach: Reach, before: Stock, recipe: Recipe, used: [Us
   claim reach.open.has(recipe)
   claim is_within(reach, after)
 
-  // Each thing that the job needed was there at the start, or came from an open recipe.
+  // Each material that the job needed was there at the start, or came from an open recipe.
   prove every input in recipe.inputs { might_get(reach.stock, reach.open, input) }
+
+  // The same goes for each tool.
   prove every need in recipe.needs { might_meet(reach.stock, reach.open, need) }
 
   // So the claim on Reach makes this recipe open too.
