@@ -31,10 +31,12 @@ SPEC.md is a short brief. These are the readings that the program takes.
 - Each settler eats 2 food a season, and takes a plank at the end of each winter. Half of those who
   go without die, rounded up. A winter that kills nobody adds a settler, if there are at least two.
 - Victory comes with the job that earns it. Defeat comes at a season's end, when everyone is dead or
-  an essential can never be made again.
+  an essential is judged lost. One that's only in doubt doesn't end the game.
 - `undo` takes back this season's jobs, one at a time. It can't take back a landing or a season.
 - A landing that looks hopeless, or an `end` that would kill someone, has to be typed twice.
 - An order for several jobs does as many as it can, but `pack` and `unpack` do all or none. A line
-  stops at its first command that fails.
+  stops at its first command that fails. An order and its line also stop after any job that leaves
+  an essential lost.
+- `jobs` lists what a free worker could do, even if nobody is free.
 - "One breakage from being lost" supposes that the tool breaks now, with its remaining wear unused.
 - A planet has one source each of bricks, fuel, bellows and ore, and a third of them have no copper.
