@@ -50,6 +50,13 @@ fn advice_text(stock: Stock) -> Text {
   unwrapped(page.text)
 }
 
+test "a breakage's loss isn't blamed on copper that the planet never had" {
+  tools = [made(:stone_axe), made(:iron_spade), made(:iron_hammer), made(:forge)]
+  advice = advice_text(stock_of(harsh, tools, [(1, :iron), (1, :fuel)]))
+  expect advice.contains("If the forge (30 left) broke now, you could never make: planks,")
+  expect advice.contains("Why: 'saw planks' needs saw**; 'iron saw' needs hearth***;")
+}
+
 table opening_words(verdict: Verdict) -> Str {
   :replaceable(_)  => "replaceable,"
   :within_reach(_) => "within reach,"
