@@ -1,6 +1,7 @@
 import ./goods { Kind, items }
 import ./planet { Planet }
 import ./reader { printed_jobs, unwrapped }
+import ./recipes { Recipe }
 import ./samples { Sample, gentle, harsh, lean_stock, made, shipped, stock_of, worn }
 import ./stock { Tool }
 
@@ -55,6 +56,37 @@ test "a breakage's loss isn't blamed on copper that the planet never had" {
   advice = advice_text(stock_of(harsh, tools, [(1, :iron), (1, :fuel)]))
   expect advice.contains("If the forge (30 left) broke now, you could never make: planks,")
   expect advice.contains("Why: 'saw planks' needs saw**; 'iron saw' needs hearth***;")
+}
+
+test "a breakage's explanation leads to the broken tool, by jobs that the breakage ruled out" {
+  set_time_limit(120s)
+  for seed in 0..300 {
+    stock = lean_stock(seed)
+    paragraphs = advice_text(stock).split_text(" If the ").map(paragraph => copy paragraph)
+    for at, risk in risks.find(stock) {
+      if risk.lost.is_empty() { continue }
+
+      links = read_links(paragraphs[at + 1])
+      end = links.find_where(
+        ((job, missing)) => job.needs.any(
+          need => graded(need) == missing and risk.tool.serves(need)
+        )
+      )
+      expect end is some(last)
+        and links[..=last].all(
+          ((job, _)) => Reach(stock).open.has(job) and not risk.afterward.open.has(job)
+        )
+    }
+  }
+}
+
+// Reads each "'job' needs something" that follows a paragraph's "Why:".
+fn read_links(paragraph: Str) -> List<(Recipe, Text)> {
+  why = paragraph.cut_text("Why: ").1 else panic("a loss has a reason")
+  why.cut('.').0.split_text("; ").map(link => {
+    (title, some(missing)) = link.trim_prefix("'").cut_text("' needs ") else panic("that's no link")
+    (Recipe.from_name(title.replace(" ", "_")) else panic("that isn't a job"), copy missing)
+  })
 }
 
 table opening_words(verdict: Verdict) -> Str {
