@@ -4,6 +4,7 @@ import ./chain { Chain }
 import ./goods { Item, essentials }
 import ./page { Page, counted, graded, listed, tool_name }
 import ./reach { Reach }
+import ./recipes { Recipe }
 import ./risks { Risk }
 import ./stock { Stock }
 
@@ -22,7 +23,7 @@ pub fn advise(edit page: Page, stock: Stock) {
   page.gap()
   found = risks.find(stock)
   if found.is_empty() { page.say("Nothing is one breakage from being lost.") }
-  for risk in found { explain(edit page, risk) }
+  for risk in found { explain(edit page, stock, risk) }
 }
 
 fn summary(verdict: Verdict) -> Text {
@@ -37,11 +38,11 @@ fn summary(verdict: Verdict) -> Text {
   }
 }
 
-fn explain(edit page: Page, risk: Risk) {
+fn explain(edit page: Page, stock: Stock, risk: Risk) {
   page.say("If the {at_stake(risk)} broke now,")
   if risk.lost is [first, ..] {
     page.comma_rows(titles(risk.lost), "  you could never make:")
-    why_lost(edit page, risk.afterward, first)
+    why_lost(edit page, risk.afterward, first, leads: Reach(stock).open)
   }
 
   if not risk.in_doubt.is_empty() {
@@ -53,8 +54,8 @@ fn at_stake(risk: Risk) -> Text { "{tool_name(risk.tool)} ({risk.tool.left} left
 
 fn titles(items: [Item]) -> List<Text> { items.map(item => item.title()) }
 
-pub fn why_lost(edit page: Page, reach: Reach, item: Item) {
-  links = reach.trace(item).map(obstacle => {
+pub fn why_lost(edit page: Page, reach: Reach, item: Item, leads: [Recipe] = []) {
+  links = reach.trace(item, leads).map(obstacle => {
     missing = match obstacle.lack {
       :site(resource) => resource.description
       :material(input) => counted(input.count, input.material)

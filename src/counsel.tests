@@ -1,7 +1,6 @@
 import ./goods { Kind, items }
 import ./planet { Planet }
 import ./reader { printed_jobs, unwrapped }
-import ./recipes { Recipe }
 import ./samples { Sample, gentle, harsh, lean_stock, made, shipped, stock_of, worn }
 import ./stock { Tool }
 

@@ -5,7 +5,8 @@ import ./goods { Item, Material }
 import ./recipes { Amount, Need, Recipe }
 import ./stock { Lack, Stock, Use, is_job, is_kept }
 
-// `open` holds every recipe that some chain from `stock` might run.
+// `open` holds every recipe that some chain from `stock` might run, each after those that first
+// supply it.
 pub type Reach { pub readonly stock: Stock, pub readonly open: List<Recipe> }
   claim every recipe: Recipe {
     if might_run(@stock, @open, recipe) { @open.has(recipe) }
@@ -63,10 +64,13 @@ pub data Obstacle { recipe: Recipe, lack: Lack }
 
 // Follows a lost item back through what it needs, until the trail goes in a circle or comes to
 // something that the planet doesn't offer. It's empty if the item itself has no recipe here.
-pub fn Reach.trace(self, item: Item) -> List<Obstacle> {
+//
+// Where there's a choice of recipes, it takes the first of `leads`. So if those are what was open
+// before a breakage, the trail leads back to the tool that broke.
+pub fn Reach.trace(self, item: Item, leads: [Recipe] = []) -> List<Obstacle> {
   require @is_lost(item)
 
-  book = @stock.planet.recipes()
+  book = leads + @stock.planet.recipes()
   var trail = List<Obstacle>(), makers = book.filter(recipe => recipe.item() == item)
   while makers is [recipe, ..] and not trail.any(earlier => earlier.recipe == recipe) {
     lack = @lasting_lack(recipe) else panic("a recipe that's out of reach lacks something")
