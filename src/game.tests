@@ -127,6 +127,15 @@ test "breaking the only tool that could make another loses the game at the seaso
   expect not reply([start, "fell 5", "undo, end"]).contains("DEFEAT")
 }
 
+test "a job isn't blamed for what was lost before the landing" {
+  expect reply(["pack axe, pack 9 food, land", "land", "chop 2"]) == """
+    Made 2 timber. The ship's axe has 9 left.
+    Made 2 timber. The ship's axe has 8 left.
+    [Year 1, spring: 2 workers free]
+
+    """
+}
+
 test "a game is won by its last job, and then takes no more commands" {
   var colony = Hold.suggested(Planet.from_seed(1)).land()
   orders = steward.play(edit colony)
