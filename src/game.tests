@@ -298,6 +298,7 @@ fn Audit.reply(edit self, line: Str) -> Text {
 }
 
 fn Audit.work(edit self, recipe: Recipe, times: Int) {
+  done = @past.size
   var rest = @reply("{recipe.title()} {times}")
   for _ in 0..times {
     before = @ledger
@@ -310,6 +311,17 @@ fn Audit.work(edit self, recipe: Recipe, times: Int) {
   }
 
   expect not rest.contains("Made ")
+  if @past.size > done and not @game.is_over() {
+    expect rest.contains("You can still 'undo'") == @can_undo_a_loss()
+  }
+}
+
+// Whether an essential is lost now, and none would be with this season's jobs taken back.
+fn Audit.can_undo_a_loss(self) -> Bool {
+  var trial = copy @game
+  if not trial.reply("advise").contains("LOST") { return false }
+  for _ in @past { _ = trial.reply("undo") }
+  not trial.reply("advise").contains("LOST")
 }
 
 fn Audit.undo(edit self) {
@@ -371,8 +383,15 @@ test "what the player reads of jobs, undo and seasons agrees with a plain model"
   set_time_limit(240s)
   transcripts = List.filled_by(100, seed => audit_random_game(u64(seed)))
   events = [
-    "BREAKS!", "taken back", "hunger and", "comes of age", "Nothing grows", "is lost",
-    "Nobody is left", "Year 3",
+    "BREAKS!",
+    "taken back",
+    "hunger and",
+    "comes of age",
+    "Nothing grows",
+    "is lost",
+    "Nobody is left",
+    "Year 3",
+    "You can still 'undo'",
   ]
   expect events.filter(event => not transcripts.any(text => text.contains(event))) == []
 }
