@@ -145,6 +145,7 @@ fn Game.obey_ashore(edit self, edit page: Page, order: ColonyOrder) {
       // Victory comes at once, but defeat waits for the season's end, so that it can be undone.
       fate = turn.colony.fate() else continue
       if fate is :stranded(model) {
+        if turn.began_stranded() { continue }
         fail Rebuff { reason: "Now no new {model.title()} can ever be made! You can still 'undo'." }
       }
 
@@ -195,6 +196,9 @@ fn Turn.work(edit self, edit page: Page, recipe: Recipe) {
   @is_warned = false
   chronicle.job(edit page, recipe, used)
 }
+
+// After a hopeless landing, no job is to blame, and `undo` can't help.
+fn Turn.began_stranded(self) -> Bool { (@past.first() else @colony).fate() is some(:stranded(_)) }
 
 fn Turn.undo(edit self, edit page: Page) {
   @colony = @past.pop() else fail Rebuff { reason: "No job has been done this season." }
