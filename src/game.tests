@@ -232,6 +232,11 @@ test "the adviser judges the hold in orbit, and the colony as it is after each j
   expect reply(["pack axe, pack saw, land, chop", "advise"]).contains("If the ship's axe (9 left)")
 }
 
+test "jobs offers nothing once everyone is busy" {
+  expect reply(["suggest, land, chop 6", "jobs"])
+    == "Nobody is free. Type 'end' to end the season.\n[Year 1, spring: 0 workers free]\n"
+}
+
 test "jobs lists just the orders that would be carried out, in every season" {
   set_time_limit(120s)
   for seed in 0..60 {
