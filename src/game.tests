@@ -237,7 +237,7 @@ test "jobs offers nothing once everyone is busy" {
     == "Nobody is free. Type 'end' to end the season.\n[Year 1, spring: 0 workers free]\n"
 }
 
-test "jobs lists just the orders that would be carried out, in every season" {
+test "jobs lists just the orders that would be carried out, in every season and as workers get busy" {
   set_time_limit(120s)
   for seed in 0..60 {
     var stock = lean_stock(seed)
@@ -246,11 +246,17 @@ test "jobs lists just the orders that would be carried out, in every season" {
     for _ in 0..seed % 4 { _ = colony.end_season() }
 
     var game = settled(colony)
-    rows = game.reply("jobs").cut_text("\n\n").0.lines().map(row => copy row.cut_text("  ").0)
-    expect rows[1..] == Recipe.all.map(recipe => recipe.title()).filter(order => {
-      var trial = settled(colony)
-      trial.reply(order).starts_with("Made ")
-    })
+    while not game.is_over() {
+      text = game.reply("jobs")
+      rows = text.cut_text("\n\n").0.cut_text("\n[Year").0.lines()
+      offered = rows[1..].map(row => copy row.cut_text("  ").0)
+      expect offered == Recipe.all.map(recipe => recipe.title()).filter(order => {
+        var trial = copy game
+        trial.reply(order).starts_with("Made ")
+      })
+
+      _ = game.reply(offered.first() else break)
+    }
   }
 }
 
