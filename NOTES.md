@@ -37,6 +37,5 @@ SPEC.md is a short brief. These are the readings that the program takes.
 - An order for several jobs does as many as it can, but `pack` and `unpack` do all or none. A line
   stops at its first command that fails. An order and its line also stop after any job that leaves
   an essential lost, unless one was lost before the landing.
-- `jobs` lists what a free worker could do, even if nobody is free.
 - "One breakage from being lost" supposes that the tool breaks now, with its remaining wear unused.
 - A planet has one source each of bricks, fuel, bellows and ore, and a third of them have no copper.

@@ -53,9 +53,11 @@ pub fn job(edit page: Page, recipe: Recipe, used: [Use]) {
   page.say(sentences.join(" "))
 }
 
+pub const nobody_free = "Nobody is free. Type 'end' to end the season."
+
 pub fn refusal_text(stock: Stock, recipe: Recipe, refusal: Refusal) -> Text {
   match refusal {
-    :nobody_free => "Nobody is free. Type 'end' to end the season."
+    :nobody_free => nobody_free
     :frozen_ground => "Nothing grows in winter."
     :unequipped(lacks) =>
       "'{recipe.title()}' needs {listed(lacks.map(lack => lack_text(stock, lack)))}."

@@ -30,7 +30,7 @@ pub fn Colony.free_workers(self) -> Int { @settlers - @busy }
 
 pub type Refusal = nobody_free | frozen_ground | unequipped(List<Lack>)
 
-pub fn Colony.is_frozen_for(self, recipe: Recipe) -> Bool {
+fn Colony.is_frozen_for(self, recipe: Recipe) -> Bool {
   @season() == :winter and recipe.gives(:food)
 }
 
@@ -53,6 +53,12 @@ pub fn Colony.work(edit self, recipe: Recipe) -> List<Use> {
   used = @stock.run(recipe) catch e { fail Refusal.unequipped(e.lacks) }
   @busy += 1
   used
+}
+
+pub fn Colony.can_work(self, recipe: Recipe) -> Bool {
+  var trial = copy self
+  _ = trial.work(recipe) catch _ { return false }
+  true
 }
 
 // What the end of a season brought.

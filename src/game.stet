@@ -151,13 +151,9 @@ fn Game.obey_ashore(edit self, edit page: Page, order: ColonyOrder) {
 
       return @finish(edit page, fate)
     }
-    :jobs => {
-      possible = Recipe.all.filter(recipe => turn.colony.stock.lacks(recipe).is_empty())
-      briefing.recipe_table(
-        edit page,
-        possible.filter(recipe => not turn.colony.is_frozen_for(recipe)),
-      )
-    }
+    :jobs if turn.colony.free_workers() == 0 => page.say(chronicle.nobody_free)
+    :jobs =>
+      briefing.recipe_table(edit page, Recipe.all.filter(recipe => turn.colony.can_work(recipe)))
     :undo => turn.undo(edit page)
     :end => {
       turn.end(edit page)
