@@ -273,6 +273,39 @@ test "a defeat says what was lost and why, or that nobody is left" {
     .contains("1 of hunger.\n\nDEFEAT after 3 seasons. Nobody is left")
 }
 
+test "the adviser finds a chain that needs a stone hammer partway through" {
+  var page = Page()
+  var game = Game.start(edit page, 31260)
+  _ = game.reply("pack axe, pack hammer, pack saw, pack fuel, pack 16 food, land")
+  _ = game.reply("chop, saw planks, hunt 2, end")
+  _ = game.reply("hide bellows, wooden spade, quarry, saw bricks, end")
+  _ = game.reply("quarry, saw bricks, furnace, mine malachite, end")
+  _ = game.reply("chop, saw planks 2, smelt copper, end")
+  expect game.reply("plan saw").starts_with("iron saw: within reach")
+}
+
+test "a colony wins though its chain has to keep the old forge for the work that needs it" {
+  planet = Planet { resources: [:clay_banks, :hardwood, :waterfall, :hematite] }
+  tools = [
+    worn(:iron_axe, 7),
+    worn(:iron_spade, 8),
+    worn(:iron_hammer, 8),
+    worn(:iron_saw, 2),
+    worn(:forge, 2),
+    made(:stone_axe),
+  ]
+  stores: List<(Size, Material)> = [
+    (2, :food),
+    (2, :timber),
+    (6, :bricks),
+    (4, :fuel),
+    (6, :bellows),
+    (2, :ore),
+  ]
+  var game = settled(Colony(stock_of(planet, tools, stores), 1))
+  expect game.reply("end").contains("VICTORY")
+}
+
 test "a colony isn't defeated while its essentials are only in doubt" {
   stock = stock_of(
     harsh,
