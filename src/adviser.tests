@@ -80,8 +80,9 @@ fn look_ahead(stock: Stock, goals: [Item]) -> List<Recipe>? {
 
 const all_five = essentials.map(model => Item.tool(model))
 
-// The bounds in these two tests are today's exact scores, so one more miss fails.
-test "the adviser seldom doubts what a slower search can make" {
+// The slower searches aren't exhaustive, so these two tests also hold her to today's count of
+// finds.
+test "in the sample, the adviser doubts nothing that a slower search can make" {
   set_time_limit(240s)
   var score = Score {}
   for seed in 0..1000 {
@@ -92,10 +93,10 @@ test "the adviser seldom doubts what a slower search can make" {
     }
   }
 
-  expect score.found >= 12_009 and score.missed <= 1
+  expect score.missed == 0 and score.found >= 12_010
 }
 
-test "the adviser seldom misses a victory that a slower search can find" {
+test "in the sample, the adviser misses no victory that a slower search can find" {
   set_time_limit(240s)
   var score = Score {}
   for seed in 0..500 {
@@ -103,7 +104,7 @@ test "the adviser seldom misses a victory that a slower search can find" {
     score.add(stock.without_ship_tools(), all_five, renewal(stock) is not none)
   }
 
-  expect score.found >= 451 and score.missed <= 3
+  expect score.missed == 0 and score.found >= 454
 }
 
 // It has a budget, so it can miss too. If it found little, the scores above would mean little.
