@@ -104,7 +104,7 @@ test "in the sample, the adviser misses no victory that a slower search can find
     score.add(stock.without_ship_tools(), all_five, renewal(stock) is not none)
   }
 
-  expect score.missed == 0 and score.found >= 454
+  expect score.missed == 0 and score.found >= 455
 }
 
 // It has a budget, so it can miss too. If it found little, the scores above would mean little.
