@@ -17,7 +17,7 @@ SPEC.md is a short brief. These are the readings that the program takes.
 1. No job runs without its materials, its local resource, and tools of sufficient quality. A job
    that has them all and a free worker does run, unless it's farming in winter.
 2. Every use takes exactly its stated wear and materials. A job that's refused costs nothing.
-3. A tool is never more than one grade better than the best tool that made it.
+3. A tool is never more than one grade better than the crudest tool that made it.
 4. The adviser calls something replaceable only when it can show a chain of recipes that really
    runs, starting from the tools and resources that the colony has.
 5. I win only when every essential can be replaced.

@@ -74,7 +74,7 @@ claim every recipe: Recipe { recipe.needs.size >= 1 }
 // Crude tools make only slightly better ones.
 claim every recipe: Recipe {
   if recipe.product is :tool(model) {
-    any need in recipe.needs { model.quality <= need.quality + 1 }
+    every need in recipe.needs { model.quality <= need.quality + 1 }
   }
 }
 

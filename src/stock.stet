@@ -99,9 +99,9 @@ pub fn Stock.run(edit self, recipe: Recipe) -> List<Use> {
     every at, need in recipe.needs { is_first_choice(result[at].tool, need, old @tools) }
   }
 
-  // A new tool is at most one grade better than one of those that made it.
+  // A new tool is at most one grade better than each of those that made it.
   claim if succeeds and recipe.product is :tool(model) {
-    any use in result { model.quality <= use.tool.model.quality + 1 }
+    every use in result { model.quality <= use.tool.model.quality + 1 }
   }
 
   // However the job goes, the colony never leaps a grade.
