@@ -49,7 +49,7 @@ pub spec fn is_renewal(stock: Stock, chain: Chain) -> Bool {
   chain.stocks[0] == stock
     and spares_ship(chain)
     and every model in [Model.iron_axe, :iron_spade, :iron_hammer, :iron_saw, :forge] {
-      stock.has(:tool(model)) and chain.makes(:tool(model))
+      stock.tools.any(tool => tool.model == model) and chain.makes(:tool(model))
     }
 }
 
