@@ -103,16 +103,21 @@ fn Game.obey_aboard(edit self, edit page: Page, order: ShipOrder) {
   if order is not :land { @is_warned = false }
   match order {
     :pack(cargo, times) => {
-      if times > hold.room() / cargo.crates {
-        fail Rebuff { reason: "That won't fit in the hold." }
+      var trial = copy hold
+      for _ in 0..times {
+        if not trial.pack(cargo) { fail Rebuff { reason: "That won't fit in the hold." } }
       }
 
-      for _ in 0..times { _ = hold.pack(cargo) }
+      hold = trial
       briefing.packing_list(edit page, hold)
     }
     :unpack(cargo, times) => {
-      if times > hold.count(cargo) { fail Rebuff { reason: "There isn't that much aboard." } }
-      for _ in 0..times { _ = hold.unpack(cargo) }
+      var trial = copy hold
+      for _ in 0..times {
+        if not trial.unpack(cargo) { fail Rebuff { reason: "There isn't that much aboard." } }
+      }
+
+      hold = trial
       briefing.packing_list(edit page, hold)
     }
     :suggest => {
