@@ -11,7 +11,16 @@ SPEC.md is a short brief. These are the readings that the program takes.
 - **Is it enough that each essential can be replaced by itself?** Taken as no. Victory needs one
   chain that remakes them all, so that the same last plank isn't counted five times.
 - **Does a chain have to feed and house the workers too?** Taken as no. It counts every material and
-  all the wear of its own jobs. Meals and roofs are left to the player.
+  all the wear of its own jobs. Meals and roofs are left to the player, and so is waiting for spring
+  to farm.
+- **Should `end` ask first when the roofs would take the planks that an essential depends on?** Taken
+  as no, so that `end` loses the game at once, though the adviser had a chain just before. It could
+  be asked for twice, like an `end` that would kill someone.
+- **Does victory have to come whenever a chain exists?** Taken as only when the adviser finds one.
+  Her search has a budget, so she can miss a very tight chain, and then the game goes on. An
+  exhaustive search would close the gap, but might keep the player waiting.
+- **Should a game end when an essential is only in doubt?** Taken as no, since she may have missed a
+  chain. She repeats her warning each season. She could offer to concede.
 
 ## Rules that must always hold
 1. No job runs without its materials, its local resource, and tools of sufficient quality. A job
@@ -31,7 +40,7 @@ SPEC.md is a short brief. These are the readings that the program takes.
 - Each settler eats 2 food a season, and takes a plank at the end of each winter. Half of those who
   go without die, rounded up. A winter that kills nobody adds a settler, if there are at least two.
 - Victory comes with the job that earns it. Defeat comes at a season's end, when everyone is dead or
-  an essential is judged lost. One that's only in doubt doesn't end the game.
+  an essential is judged lost.
 - `undo` takes back this season's jobs, one at a time. It can't take back a landing or a season.
 - A landing that looks hopeless, or an `end` that would kill someone, has to be typed twice.
 - An order for several jobs does as many as it can, but `pack` and `unpack` do all or none. A line
