@@ -1,26 +1,9 @@
 # Notes
 
 ## Open questions
-SPEC.md is a short brief. These are the readings that the program takes.
-
-- **Does a chain that leans on the ship's tools make something replaceable?** Taken as no. If it
-  did, a well-packed colony would win on the day that it lands. The adviser shows such a chain, but
-  calls its goal only "within reach". Materials from the ship count like any others.
-- **Can the colony replace what it doesn't have?** Taken as no, so it has to build its first forge
-  before it can win.
-- **Is it enough that each essential can be replaced by itself?** Taken as no. Victory needs one
-  chain that remakes them all, so that the same last plank isn't counted five times.
-- **Does a chain have to feed and house the workers too?** Taken as no. It counts every material and
-  all the wear of its own jobs. Meals and roofs are left to the player, and so is waiting for spring
-  to farm.
 - **Should `end` ask first when the roofs would take the planks that an essential depends on?** Taken
   as no, so that `end` loses the game at once, though the adviser had a chain just before. It could
   be asked for twice, like an `end` that would kill someone.
-- **Does victory have to come whenever a chain exists?** Taken as only when the adviser finds one.
-  Her search has a budget, so she can miss a very tight chain, and then the game goes on. An
-  exhaustive search would close the gap, but might keep the player waiting.
-- **Should a game end when an essential is only in doubt?** Taken as no, since she may have missed a
-  chain. She repeats her warning each season. She could offer to concede.
 
 ## Rules that must always hold
 1. No job runs without its materials, its local resource, and tools of sufficient quality. A job
@@ -39,8 +22,14 @@ SPEC.md is a short brief. These are the readings that the program takes.
 - Each settler does one job a season, and what it makes can be used at once.
 - Each settler eats 2 food a season, and takes a plank at the end of each winter. Half of those who
   go without die, rounded up. A winter that kills nobody adds a settler, if there are at least two.
-- Victory comes with the job that earns it. Defeat comes at a season's end, when everyone is dead or
-  an essential is judged lost.
+- The ship's tools make nothing replaceable. The adviser shows a chain that leans on them, but calls
+  its goal only "within reach". Materials from the ship count like any others.
+- The colony has to have what it replaces, so it builds its first forge before it can win.
+- A chain counts every material and all the wear of its own jobs. It needn't feed or house anyone.
+- Victory takes one chain that remakes all five essentials, and comes as soon as the adviser finds
+  it. Her search has a budget, so on rare occasions she misses one, and the game goes on.
+- Defeat comes at a season's end, when everyone is dead or an essential is judged lost. One that's
+  only in doubt never ends the game. `quit` is the way to concede.
 - `undo` takes back this season's jobs, one at a time. It can't take back a landing or a season.
 - A landing that looks hopeless, or an `end` that would kill someone, has to be typed twice.
 - An order for several jobs does as many as it can, but `pack` and `unpack` do all or none. A line
