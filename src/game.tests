@@ -5,16 +5,18 @@ import ./reader { printed_jobs, unwrapped }
 import ./samples { every_planet, gentle, harsh, lean_stock, made, stock_of, worn }
 import ./steward
 
+// A game on the seed's planet, after these lines.
+fn played(seed: u64, lines: [Str]) -> Game {
+  var page = Page()
+  var game = Game.start(edit page, seed)
+  for line in lines { game.answer(edit page, line) }
+  game
+}
+
 // Plays these lines on planet 1, and returns the reply to the last.
 fn reply(lines: [Str]) -> Text {
-  var page = Page()
-  var game = Game.start(edit page, 1)
-  for line in lines {
-    page = Page()
-    game.answer(edit page, line)
-  }
-
-  page.text
+  var game = played(1, lines[..lines.size - 1])
+  game.reply(lines[lines.size - 1])
 }
 
 test "cargo can be packed and unpacked" {
@@ -322,6 +324,99 @@ test "a colony that can still build forges is defeated if another essential is l
   var game = settled(Colony(stock_of(gentle, [made(:iron_hammer)], stores), 2))
   expect game.reply("plan forge").contains("within reach")
   expect game.reply("end").contains("DEFEAT after 1 season. No new iron saw")
+}
+
+// With no saw, the planks in the cargo are all that there are.
+fn sawless_landing(cargo: Str) -> Text { "pack axe, pack spade, pack hammer, {cargo}, land" }
+
+fn sawless_winter(seed: u64, cargo: Str) -> Game {
+  played(seed, [sawless_landing(cargo), "end, end, end"])
+}
+
+const roofs = "The roofs would take planks that you can't spare:"
+const ask_again = "Type 'end' again if it has to be."
+const forge_warning = "{roofs} no new forge could ever be made. {ask_again}"
+const idle_winter = "[Year 1, winter: 4 workers free]"
+
+test "an end whose roofs would lose the game stops its line, and has to be typed again" {
+  var game = sawless_winter(11, "pack 4 food, pack 3 planks")
+  expect game.reply("plan forge").starts_with("forge: within reach")
+  expect game.reply("end, end") == """
+    The roofs would take planks that you can't spare: no new forge could ever be
+    made. Type 'end' again if it has to be.
+    The rest of that line was skipped.
+    [Year 1, winter: 4 workers free]
+
+    """
+  expect game.reply("end").contains("DEFEAT after 4 seasons. No new forge")
+}
+
+test "the roofs are judged afresh after a job or an undo, so bellows can save the game" {
+  var game = sawless_winter(11, "pack 4 food, pack 3 planks")
+  for line in ["end", "hunt, end", "undo, end"] {
+    expect unwrapped(game.reply(line)).contains(forge_warning)
+  }
+
+  _ = game.reply("hunt 2, hide bellows")
+  expect game.reply("end").starts_with("Settlers would die: 1 of cold. {ask_again}\n")
+  expect game.reply("end").ends_with("[Year 2, spring: 3 workers free]\n")
+}
+
+test "looking, advice and refused orders don't make end ask again" {
+  var game = sawless_winter(11, "pack 4 food, pack 3 planks")
+  before = game.reply("look")
+  expect unwrapped(game.reply("end")) == "{forge_warning} {idle_winter}"
+  for line in ["advise", "plan forge", "jobs", "help", "till", "forge", "undo", "land", "dance"] {
+    _ = game.reply(line)
+  }
+
+  expect game.reply("look") == before
+  expect game.reply("end").contains("DEFEAT")
+}
+
+test "end asks before the roofs leave an essential in doubt" {
+  var game = sawless_winter(5, "pack hammer, pack 4 food, pack 4 planks")
+  expect unwrapped(game.reply("end"))
+    == "{roofs} the adviser would see no way to make a new forge. {ask_again} {idle_winter}"
+  spring = game.reply("look, end")
+  expect spring.contains("The adviser sees no way to make: iron axe,")
+  expect spring.ends_with("[Year 2, spring: 5 workers free]\n")
+}
+
+test "deaths and roofs share one warning" {
+  var game = sawless_winter(11, "pack 3 food, pack 2 planks")
+  expect game.reply("end") == """
+    Settlers would die: 2 of hunger. The roofs would take planks that you can't
+    spare: no new forge could ever be made. Type 'end' again if it has to be.
+    [Year 1, winter: 4 workers free]
+
+    """
+  expect game.reply("end").contains("2 of hunger.\nThe adviser closes her ledger. The forge is")
+}
+
+test "end asks before the roofs lose an essential that was already in doubt" {
+  landing = sawless_landing("pack hammer, pack 4 food, pack 3 planks")
+  var game = played(9, [landing, "land", "end, end, end"])
+  expect game.reply("plan forge").contains("IN DOUBT")
+  expect unwrapped(game.reply("end")) == "{forge_warning} {idle_winter}"
+  expect game.reply("end").contains("DEFEAT after 4 seasons. No new forge")
+}
+
+test "the roofs aren't blamed for what a job has lost" {
+  landing = sawless_landing("pack hammer, pack 4 food, pack 7 planks")
+  var game = played(37, [landing, "sluice sand 4, end, sluice sand, end, end"])
+  expect game.reply("sluice sand 4").contains("Now no new forge can ever be made!")
+  expect game.reply("end").contains("DEFEAT after 4 seasons. No new forge")
+}
+
+test "end doesn't ask when the roofs leave just enough planks" {
+  var game = sawless_winter(11, "pack settler, pack 5 food, pack 4 planks")
+  expect game.reply("end").ends_with("""
+    Stores: 3 planks
+    Due at season's end: 12 food.
+    [Year 2, spring: 6 workers free]
+
+    """)
 }
 
 // A game, played beside the plain model. `given_up` is all that the adviser has called lost at the
