@@ -5,6 +5,7 @@ import ./chronicle
 import ./colony { Colony, Fate, has_earned }
 import ./commands { ColonyOrder, Command, Mistake, ShipOrder }
 import ./counsel
+import ./goods { essentials }
 import ./hold { Hold }
 import ./page { Page }
 import ./planet { Planet }
@@ -15,6 +16,10 @@ type Phase = packing(Hold) | settling(Turn) | over
 
 // A season in progress. `past` holds the colony as it was before each of the season's jobs.
 type Turn { colony: Colony, past: List<Colony> = [], is_warned: Bool = false }
+  // A warning only stands while the colony is the one that it was given for.
+  claim every method {
+    if @is_warned { identical(@colony, old @colony) }
+  }
 
 // `is_warned` says that the player has been told not to land with the hold as it is.
 pub type Game { phase: Phase, is_warned: Bool = false }
@@ -209,6 +214,27 @@ fn Turn.undo(edit self, edit page: Page) {
 
 // If the season's end would kill anyone, the player has to ask twice.
 fn Turn.end(edit self, edit page: Page) {
+  // Without a warning, nobody dies, and the only defeat is one that was already due.
+  claim if not old @is_warned { @colony.settlers >= old @colony.settlers }
+  claim if not old @is_warned and @colony.fate() is some(:stranded(_)) {
+    (old @colony).fate() is some(:stranded(_))
+  }
+
+  // Nor does the game go on with a new doubt.
+  claim if not old @is_warned and (old @colony).fate() is none and @colony.fate() is none {
+    every model in essentials {
+      if adviser.judge(old @colony.stock, :tool(model)) returns before
+          and adviser.judge(@colony.stock, :tool(model)) returns after {
+        before is :in_doubt or after is not :in_doubt
+      }
+    }
+  }
+
+  // A warning changes nothing else, and the next `end` goes through.
+  claim if fails {
+    not old @is_warned and identical(self, Turn { ..old self, is_warned: true })
+  }
+
   var colony = @colony
   toll = colony.end_season()
   if chronicle.deaths(toll) is some(dead) and not @is_warned {

@@ -1,9 +1,11 @@
 import random
+import ./adviser { judge, renewal }
 import ./goods { Item, Material, items }
 import ./ledger { Ledger }
 import ./reader { printed_jobs, unwrapped }
 import ./samples { every_planet, gentle, harsh, lean_stock, made, stock_of, worn }
 import ./steward
+import ./stock
 
 // A game on the seed's planet, after these lines.
 fn played(seed: u64, lines: [Str]) -> Game {
@@ -420,14 +422,25 @@ test "end doesn't ask when the roofs leave just enough planks" {
 }
 
 // A game, played beside the plain model. `given_up` is all that the adviser has called lost at the
-// start of a season, when it's too late for `undo`.
+// start of a season, when it's too late for `undo`. `told_of_loss_at` is how many of the season's
+// jobs had been done when the landing or a job warned of a loss that hasn't been undone.
 type Audit {
   game: Game,
   ledger: Ledger,
   past: List<Ledger> = [],
   is_warned: Bool = false,
+  told_of_loss_at: Size? = none,
   given_up: List<Item> = [],
   transcript: Text = "",
+}
+
+// A colony that's stranded from the start stands for a landing that was warned against.
+fn Audit.new(colony: Colony) -> Audit {
+  Audit {
+    game: settled(colony),
+    ledger: Ledger { ..Ledger(colony.stock, colony.settlers), age: colony.age },
+    told_of_loss_at: if colony.fate() is some(:stranded(_)) { 0 } else { none },
+  }
 }
 
 fn Audit.reply(edit self, line: Str) -> Text {
@@ -446,6 +459,7 @@ fn Audit.work(edit self, recipe: Recipe, times: Int) {
     @past.push(before)
     @is_warned = false
     rest = copy rest.trim_prefix(report).trim()
+    if rest.starts_with("Now no new") { @told_of_loss_at = @told_of_loss_at else @past.size }
     if rest.starts_with("Now no new") or rest.starts_with("The adviser comes running") { break }
   }
 
@@ -467,19 +481,27 @@ fn Audit.undo(edit self) {
   expect @reply("undo").starts_with("No job has been done") == @past.is_empty()
   @ledger = @past.pop() else return
   @is_warned = false
+  if @told_of_loss_at is some(jobs) and jobs > @past.size { @told_of_loss_at = none }
 }
 
 fn Audit.end(edit self) {
   var next = copy @ledger
   (report, text) = (next.end(), @reply("end"))
-  @is_warned = next.settlers < @ledger.settlers and not @is_warned
+  stakes = deaths_at_stake(report) + essential_at_stake(@ledger.stock(), next.stock())
+  @is_warned = not stakes.is_empty() and not @is_warned
   if @is_warned {
-    expect text.starts_with("Settlers would die: " + (report.cut_text("its dead: ").1 else "?"))
+    expect text == "{stakes.map(stake => stake.warning).join(" ")} {ask_again} {@ledger.prompt()}"
     return
+  }
+
+  expect stakes.all(stake => text.contains(stake.outcome))
+  if text.contains("DEFEAT") and next.settlers > 0 {
+    expect @told_of_loss_at is not none or stakes.any(stake => stake.warning.contains("ever"))
   }
 
   @ledger = next
   @past.clear()
+  @told_of_loss_at = none
   if @game.is_over() {
     expect text.starts_with(report) and text.contains("Nobody is left") == (@ledger.settlers == 0)
     return
@@ -491,6 +513,37 @@ fn Audit.end(edit self) {
   }
 }
 
+// A sentence of the first `end`'s warning, and the words of the second's reply that bear it out.
+data Stake { warning: Text, outcome: Text }
+
+fn deaths_at_stake(report: Str) -> List<Stake> {
+  dead = report.cut_text("its dead: ").1 else return []
+  [Stake { warning: "Settlers would die: {dead}", outcome: "buries its dead: {dead}" }]
+}
+
+fn essential_at_stake(before: stock.Stock, after: stock.Stock) -> List<Stake> {
+  goals = [
+    Item.tool(:forge),
+    :tool(:iron_saw),
+    :tool(:iron_hammer),
+    :tool(:iron_spade),
+    :tool(:iron_axe),
+  ]
+  verdicts = goals.map(goal => (goal.title(), judge(before, goal), judge(after, goal)))
+  if verdicts.any(row => row is (_, :lost, _)) or renewal(after) is not none { return [] }
+
+  if verdicts.first_where(row => row is (_, _, :lost)) is some((name, _, _)) {
+    warning = "{roofs} no new {name} could ever be made."
+    return [Stake { warning, outcome: "No new {name} can ever be made here." }]
+  }
+
+  doubts = verdicts.filter(row => row is (_, _, :in_doubt))
+  (name, _, _) = doubts.first_where(row => row is not (_, :in_doubt, _)) else return []
+  warning = "{roofs} the adviser would see no way to make a new {name}."
+  names = doubts.reversed().map(row => row.0).join(", ")
+  [Stake { warning, outcome: "The adviser sees no way to make: {names}" }]
+}
+
 fn audit_random_game(seed: u64) -> Text {
   var rng = random.new(seed), stock = Hold.suggested(Planet.from_seed(seed)).land().stock
   for material in Material.all { stock.add(rng.below(8), material) }
@@ -500,7 +553,7 @@ fn audit_random_game(seed: u64) -> Text {
   stock.add(rng.below(60), :food)
 
   settlers = 1 + rng.below(6)
-  var audit = Audit { game: settled(Colony(stock, settlers)), ledger: Ledger(stock, settlers) }
+  var audit = Audit(Colony(stock, settlers))
   for _ in 0..120 {
     match rng.below(10) {
       0 => audit.undo()
@@ -531,6 +584,107 @@ test "what the player reads of jobs, undo and seasons agrees with a plain model"
     "Nobody is left",
     "Year 3",
     "You can still 'undo'",
+  ]
+  expect events.filter(event => not transcripts.any(text => text.contains(event))) == []
+}
+
+// Mostly ends seasons, so that there are planks left for the roofs to take.
+fn Audit.play_out_year(edit self, edit rng: random.Rng) {
+  while not @game.is_over() and @ledger.age < 4 {
+    jobs = Recipe.all.filter(recipe => @game.colony().can_work(recipe))
+    match rng.below(6) {
+      0 => @undo()
+      1 | 2 => @work(rng.choice(jobs) else continue, 1 + rng.below(4))
+      else => @end()
+    }
+  }
+}
+
+fn audit_sawless_year(seed: u64) -> Text {
+  var rng = random.new(seed)
+  cargo = "pack {1 + rng.below(2)} hammers, pack {3 + rng.below(2)} food"
+  game = played(seed, ["pack axe, pack spade, {cargo}, pack {1 + rng.below(6)} planks"])
+  var audit = Audit { ledger: Ledger(game.colony().stock, 4), game }
+  if audit.reply("land").contains("no way to win") {
+    audit.told_of_loss_at = 0
+    _ = audit.reply("land")
+  }
+
+  audit.play_out_year(edit rng)
+  audit.transcript
+}
+
+// The settlers have been idle and well fed all year, so the stock is just as it's given.
+fn in_winter(take stock: stock.Stock, settlers: Size) -> Colony {
+  stock.add(6 * settlers, :food)
+  var colony = Colony(stock, settlers)
+  for _ in 0..3 { _ = colony.end_season() }
+  colony
+}
+
+// Very rarely, the adviser finds a chain for all five essentials but misses the chain for one.
+test "end doesn't warn of a doubt when it would bring victory" {
+  var stock = lean_stock(22413, essentials)
+  expect not adviser.endangered(stock).is_empty()
+  stock.add(4, :planks)
+  stock.add(8, :food)
+  expect adviser.endangered(stock).is_empty()
+
+  var game = settled(in_winter(stock, 4))
+  expect game.reply("end").contains("VICTORY")
+}
+
+fn audit_lean_winter(seed: u64) -> Text {
+  var rng = random.new(seed), stock = lean_stock(rng.below(1_000_000))
+  settlers = 1 + rng.below(6)
+  stock.add(settlers, :planks)
+  stock.add(rng.below(20), :food)
+
+  // With the makings of a forge in store, it's the other essentials that are at stake.
+  if rng.below(2) == 0 {
+    for input in Recipe.forge.inputs { stock.add(input.count, input.material) }
+  }
+
+  var audit = Audit(in_winter(stock, settlers))
+  audit.play_out_year(edit rng)
+  audit.transcript
+}
+
+// The draws seldom come to this: the forge is safe, but the planks were the only way to fuel.
+fn audit_fuelless_winter() -> Text {
+  tools = [made(:stone_axe), made(:iron_spade), made(:iron_hammer)]
+  stores: List<(Size, Material)> = [
+    (4, :food),
+    (2, :planks),
+    (2, :iron),
+    (6, :bricks),
+    (1, :bellows),
+  ]
+  var audit = Audit(in_winter(stock_of(harsh, tools, stores), 2))
+  for _ in 0..2 { audit.end() }
+  audit.transcript
+}
+
+test "no defeat comes unwarned, and end warns of just what the next end brings" (seed: u64) {
+  set_time_limit(240s)
+  _ = audit_sawless_year(seed)
+  _ = audit_lean_winter(seed)
+}
+
+test "the audited years come to each kind of warning" {
+  set_time_limit(240s)
+  transcripts = List.filled_by(40, seed => audit_sawless_year(u64(seed)))
+    + List.filled_by(300, seed => audit_lean_winter(u64(seed)))
+    + [audit_fuelless_winter()]
+  events = [
+    "no way to win",
+    "You can still 'undo'",
+    "no new forge could",
+    "no new iron saw could",
+    "to make a new forge",
+    "to make a new iron saw",
+    "of hunger. The roofs would",
+    "of cold. The roofs would",
   ]
   expect events.filter(event => not transcripts.any(text => text.contains(event))) == []
 }

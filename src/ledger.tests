@@ -19,6 +19,12 @@ pub fn Ledger.new(stock: Stock, settlers: Int) -> Ledger {
   Ledger { planet: stock.planet, tools: stock.tools, stores, settlers }
 }
 
+pub fn Ledger.stock(self) -> Stock {
+  var stock = Stock(@planet, @tools)
+  for material in Material.all { stock.add(@stores[Int(material)], material) }
+  stock
+}
+
 // Returns the job's report, or none if it's refused.
 pub fn Ledger.work(edit self, recipe: Recipe) -> Text? {
   if @busy == @settlers or (@age % 4 == 3 and recipe is :till | :plough) { return none }
