@@ -1,9 +1,7 @@
 # Notes
 
 ## Open questions
-- **Should `end` ask first when the roofs would take the planks that an essential depends on?** Taken
-  as no, so that `end` loses the game at once, though the adviser had a chain just before. It could
-  be asked for twice, like an `end` that would kill someone.
+None.
 
 ## Rules that must always hold
 1. No job runs without its materials, its local resource, and tools of sufficient quality. A job
@@ -15,6 +13,9 @@
 5. I win only when every essential can be replaced.
 6. I'm never told that something is lost for good while some chain of recipes could still make it.
 7. Every planet can be won, and the same seed always gives the same planet.
+8. I'm never defeated without having been warned: at the landing, by the job that did it, or by `end`.
+9. What `end` warns of is just what happens if I type it again, and it never asks when nothing is at
+   stake.
 
 ## Other rules
 - Workers choose their own tools: the ship's last, and otherwise the crudest that will do, and then
@@ -31,7 +32,13 @@
 - Defeat comes at a season's end, when everyone is dead or an essential is judged lost. One that's
   only in doubt never ends the game. `quit` is the way to concede.
 - `undo` takes back this season's jobs, one at a time. It can't take back a landing or a season.
-- A landing that looks hopeless, or an `end` that would kill someone, has to be typed twice.
+- A landing that looks hopeless has to be typed twice. So does an `end` that would kill someone, or
+  whose roofs would leave an essential lost, or put in doubt one that the adviser has a chain for.
+- `end` gives one warning, with the deaths before the roofs. It names the essential that the defeat
+  would name, or else the first newly in doubt of forge, iron saw, iron hammer, iron spade and iron
+  axe. It says nothing of the roofs if an essential is lost already, or if the `end` would win.
+- A warning changes nothing in the colony, and stops its line. `end` asks afresh after a job or an
+  `undo` is carried out, but not after looking, advice or a refused order.
 - An order for several jobs does as many as it can, but `pack` and `unpack` do all or none. A line
   stops at its first command that fails. An order and its line also stop after any job that leaves
   an essential lost, unless one was lost before the landing.

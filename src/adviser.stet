@@ -20,6 +20,7 @@ pub fn judge(stock: Stock, item: Item) -> Verdict {
 
   // The player is never told to give up on something that could still be made.
   claim if result is :lost { no_chain_makes(stock, item) }
+  claim (result is :lost) == Reach(stock).is_lost(item)
 
   reach = Reach(stock)
   if reach.is_lost(item) { return :lost }

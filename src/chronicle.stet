@@ -1,5 +1,5 @@
 // What the player is told about the colony: how it stands, what its workers did, and how it ends.
-import ./colony { Colony, Fate, Refusal, Toll, has_earned, ration, roof_planks }
+import ./colony { Colony, Fate, Refusal, Setback, Toll, has_earned, ration, roof_planks }
 import ./goods { Material }
 import ./page { Page, counted, graded, listed, stars, tool_name }
 import ./recipes { Recipe }
@@ -73,11 +73,28 @@ fn lack_text(stock: Stock, lack: Lack) -> Text {
   }
 }
 
-pub fn deaths(toll: Toll) -> Text? {
+fn deaths(toll: Toll) -> Text? {
   var causes = List<Text>()
   if toll.starved > 0 { causes.push("{toll.starved} of hunger") }
   if toll.frozen > 0 { causes.push("{toll.frozen} of cold") }
   if causes.is_empty() { none } else { listed(causes) }
+}
+
+// Returns none if nothing is at stake. No recipe takes food, so a setback is the roofs' doing.
+pub fn end_warning(toll: Toll, setback: Setback?) -> Text? {
+  var sentences = List<Text>()
+  if deaths(toll) is some(dead) { sentences.push("Settlers would die: {dead}.") }
+  if setback is some(harm) {
+    outcome = match harm {
+      :lost(model) => "no new {model.title()} could ever be made"
+      :in_doubt(model) => "the adviser would see no way to make a new {model.title()}"
+    }
+
+    sentences.push("The roofs would take planks that you can't spare: {outcome}.")
+  }
+
+  if sentences.is_empty() { return none }
+  "{sentences.join(" ")} Type 'end' again if it has to be."
 }
 
 pub fn season_end(edit page: Page, toll: Toll) {

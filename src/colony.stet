@@ -1,8 +1,8 @@
 // The settlers and their year: who is free to work, what they eat, and how their story ends.
-import ./adviser { is_renewal }
+import ./adviser { is_renewal, judge }
 import ./chain { Chain }
 import ./goods { Material, Model, essentials }
-import ./reach { no_chain_makes }
+import ./reach { Reach, no_chain_makes }
 import ./recipes { Count, Recipe }
 import ./stock { Lack, Stock, Use, is_equipped, is_job }
 
@@ -158,11 +158,45 @@ pub fn Colony.fate(self) -> Fate? {
   }
 
   claim (result is some(:perished)) == (@settlers == 0)
+  claim if result is none {
+    every model in essentials { not Reach(@stock).is_lost(:tool(model)) }
+  }
 
   if @settlers == 0 { return :perished }
+  reach = Reach(@stock)
   for model in reverse essentials {
-    if adviser.judge(@stock, :tool(model)) is :lost { return :stranded(model) }
+    if reach.is_lost(:tool(model)) { return :stranded(model) }
   }
 
   :renewed(try adviser.renewal(@stock))
+}
+
+// What a season's end would do to an essential.
+pub type Setback = lost(Model) | in_doubt(Model)
+
+// A colony that's stranded already has nothing more to lose, and a doubt doesn't matter to one
+// whose story is over.
+pub fn setback(before: Colony, after: Colony) -> Setback? {
+  // A loss is new, and is the very one that the defeat would name.
+  claim if result is some(:lost(model)) {
+    after.fate() == :stranded(model) and before.fate() is not some(:stranded(_))
+  }
+
+  // A doubt takes away a chain that the adviser had, in a game that goes on.
+  claim if result is some(:in_doubt(model)) {
+    essentials.has(model)
+      and after.fate() is none
+      and judge(before.stock, :tool(model)) is :replaceable(_) | :within_reach(_)
+      and judge(after.stock, :tool(model)) is :in_doubt
+  }
+
+  if before.fate() is some(:stranded(_)) { return none }
+  match after.fate() {
+    some(:stranded(model)) => :lost(model)
+    some(:renewed(_) | :perished) => none
+    none => :in_doubt(try essentials.last_where(model => {
+      judge(before.stock, :tool(model)) is :replaceable(_) | :within_reach(_)
+        and judge(after.stock, :tool(model)) is :in_doubt
+    }))
+  }
 }

@@ -2,7 +2,7 @@
 import ./adviser
 import ./briefing
 import ./chronicle
-import ./colony { Colony, Fate, has_earned }
+import ./colony { Colony, Fate, has_earned, setback }
 import ./commands { ColonyOrder, Command, Mistake, ShipOrder }
 import ./counsel
 import ./goods { essentials }
@@ -212,7 +212,8 @@ fn Turn.undo(edit self, edit page: Page) {
   page.say("The last job is taken back.")
 }
 
-// If the season's end would kill anyone, the player has to ask twice.
+// If the season's end would kill anyone, or cost the colony an essential, the player has to ask
+// twice.
 fn Turn.end(edit self, edit page: Page) {
   // Without a warning, nobody dies, and the only defeat is one that was already due.
   claim if not old @is_warned { @colony.settlers >= old @colony.settlers }
@@ -237,9 +238,9 @@ fn Turn.end(edit self, edit page: Page) {
 
   var colony = @colony
   toll = colony.end_season()
-  if chronicle.deaths(toll) is some(dead) and not @is_warned {
+  if not @is_warned and chronicle.end_warning(toll, setback(@colony, colony)) is some(reason) {
     @is_warned = true
-    fail Rebuff { reason: "Settlers would die: {dead}. Type 'end' again if it has to be." }
+    fail Rebuff { reason }
   }
 
   chronicle.season_end(edit page, toll)

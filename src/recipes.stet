@@ -71,6 +71,9 @@ pub table Recipe | product: Product      | inputs: [Amount]                  | n
 // Nothing is done with bare hands.
 claim every recipe: Recipe { recipe.needs.size >= 1 }
 
+// Meals can't cost the colony a chain, so `end` blames the roofs for any that it would lose.
+claim every recipe: Recipe { recipe.inputs.all(input => input.material != :food) }
+
 // Crude tools make only slightly better ones.
 claim every recipe: Recipe {
   if recipe.product is :tool(model) {
