@@ -27,7 +27,9 @@ pub fn status(edit page: Page, colony: Colony) {
 }
 
 fn tool_rack(edit page: Page, tools: [Tool]) {
-  sorted = tools.sorted_by(tool => (Int(tool.model.kind), -tool.model.quality, tool.left))
+  sorted = tools.sorted_by(
+    tool => (Int(tool.model.kind), -tool.model.quality, tool.left, not tool.is_from_ship)
+  )
   var rows = List<List<Text>>()
   for tool, alike in sorted.group_by(tool => tool) {
     number = if alike.size > 1 { " x{alike.size}" } else { "" }

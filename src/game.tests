@@ -3,7 +3,7 @@ import ./adviser { judge, renewal }
 import ./goods { Item, Material, items }
 import ./ledger { Ledger }
 import ./reader { printed_jobs, unwrapped }
-import ./samples { every_planet, gentle, harsh, lean_stock, made, stock_of, worn }
+import ./samples { every_planet, gentle, harsh, lean_stock, made, shipped, stock_of, worn }
 import ./steward
 import ./stock
 
@@ -150,6 +150,11 @@ test "a game is won by its last job, and then takes no more commands" {
 
 test "tools that are alike share a row" {
   expect reply(["suggest, land"]).contains("  ship's saw x2  ***   8 ########\n")
+}
+
+test "the ship's tool is listed before one of the colony's own that's just as worn" {
+  var game = settled(Colony(stock_of(gentle, [worn(:iron_axe, 2), shipped(:iron_axe, 2)]), 1))
+  expect unwrapped(game.reply("look")).contains("ship's axe *** 2 ## iron axe *** 2 ##")
 }
 
 type Move = job(Recipe) | plan(Item) | end | undo | advise
