@@ -241,6 +241,22 @@ test "the adviser judges the hold in orbit, and the colony as it is after each j
   expect reply(["pack axe, pack saw, land, chop", "advise"]).contains("If the ship's axe (9 left)")
 }
 
+const wait_for_spring = "Nothing grows in winter, so this has to wait for spring.\n"
+
+test "a plan to farm in winter says that it has to wait" {
+  chain = """
+    food: within reach, in 1 job with the ship's tools.
+      till
+    Wear on the ship's tools, before meals and roofs: spade 1 of 16.
+
+    """
+  var game = played(11, ["suggest, land", "end, end"])
+  expect game.reply("plan food") == "{chain}[Year 1, autumn: 6 workers free]\n"
+  _ = game.reply("end")
+  expect game.reply("plan food") == "{chain}{wait_for_spring}[Year 1, winter: 6 workers free]\n"
+  expect game.reply("plan timber").ends_with("axe 1 of 10.\n[Year 1, winter: 6 workers free]\n")
+}
+
 test "jobs offers nothing once everyone is busy" {
   expect reply(["suggest, land, chop 6", "jobs"])
     == "Nobody is free. Type 'end' to end the season.\n[Year 1, spring: 0 workers free]\n"
