@@ -1,10 +1,12 @@
 import random
 import ./adviser { judge, renewal }
+import ./colony { Season }
 import ./goods { Item, Material, items }
 import ./ledger { Ledger }
 import ./reader { printed_jobs, unwrapped }
 import ./samples { every_planet, gentle, harsh, lean_stock, made, shipped, stock_of, worn }
 import ./steward
+import ./stock { Stock }
 import ./stock
 
 // A game on the seed's planet, after these lines.
@@ -204,6 +206,14 @@ fn Game.reply(edit self, line: Str) -> Text {
 
 fn settled(colony: Colony) -> Game { Game { phase: :settling(Turn { colony }) } }
 
+// The settlers have been idle and well fed until this season, so the stock is just as it's given.
+fn colony_in(season: Season, take stock: Stock, settlers: Size) -> Colony {
+  stock.add(2 * Int(season) * settlers, :food)
+  var colony = Colony(stock, settlers)
+  while colony.season() != season { _ = colony.end_season() }
+  colony
+}
+
 test "each planet's victory shows a chain that remakes all five without the ship's tools" {
   set_time_limit(240s)
   for planet in every_planet() {
@@ -255,6 +265,23 @@ test "a plan to farm in winter says that it has to wait" {
   _ = game.reply("end")
   expect game.reply("plan food") == "{chain}{wait_for_spring}[Year 1, winter: 6 workers free]\n"
   expect game.reply("plan timber").ends_with("axe 1 of 10.\n[Year 1, winter: 6 workers free]\n")
+}
+
+test "a plan says to wait just when one of its jobs would be refused, with workers to spare" {
+  set_time_limit(120s)
+  for seed in 0..60 {
+    colony = colony_in(Season.all[seed % 4], lean_stock(seed), 1000)
+    for item in items {
+      var game = settled(colony), trial = copy colony
+      text = game.reply("plan {item.title()}")
+      jobs = if text.contains("LOST") { List<Recipe>() } else { printed_jobs(text) }
+      for job in jobs {
+        _ = trial.work(job) catch _ { break }
+      }
+
+      expect text.contains("{wait_for_spring}[Year") == (trial.busy < jobs.size)
+    }
+  }
 }
 
 test "jobs offers nothing once everyone is busy" {
@@ -542,7 +569,7 @@ fn deaths_at_stake(report: Str) -> List<Stake> {
   [Stake { warning: "Settlers would die: {dead}", outcome: "buries its dead: {dead}" }]
 }
 
-fn essential_at_stake(before: stock.Stock, after: stock.Stock) -> List<Stake> {
+fn essential_at_stake(before: Stock, after: Stock) -> List<Stake> {
   goals = [
     Item.tool(:forge),
     :tool(:iron_saw),
@@ -635,14 +662,6 @@ fn audit_sawless_year(seed: u64) -> Text {
   audit.transcript
 }
 
-// The settlers have been idle and well fed all year, so the stock is just as it's given.
-fn in_winter(take stock: stock.Stock, settlers: Size) -> Colony {
-  stock.add(6 * settlers, :food)
-  var colony = Colony(stock, settlers)
-  for _ in 0..3 { _ = colony.end_season() }
-  colony
-}
-
 // Very rarely, the adviser finds a chain for all five essentials but misses the chain for one.
 test "end doesn't warn of a doubt when it would bring victory" {
   var stock = lean_stock(22413, essentials)
@@ -651,7 +670,7 @@ test "end doesn't warn of a doubt when it would bring victory" {
   stock.add(8, :food)
   expect adviser.endangered(stock).is_empty()
 
-  var game = settled(in_winter(stock, 4))
+  var game = settled(colony_in(:winter, stock, 4))
   expect game.reply("end").contains("VICTORY")
 }
 
@@ -666,7 +685,7 @@ fn audit_lean_winter(seed: u64) -> Text {
     for input in Recipe.forge.inputs { stock.add(input.count, input.material) }
   }
 
-  var audit = Audit(in_winter(stock, settlers))
+  var audit = Audit(colony_in(:winter, stock, settlers))
   audit.play_out_year(edit rng)
   audit.transcript
 }
@@ -681,7 +700,7 @@ fn audit_fuelless_winter() -> Text {
     (6, :bricks),
     (1, :bellows),
   ]
-  var audit = Audit(in_winter(stock_of(harsh, tools, stores), 2))
+  var audit = Audit(colony_in(:winter, stock_of(harsh, tools, stores), 2))
   for _ in 0..2 { audit.end() }
   audit.transcript
 }
