@@ -27,6 +27,7 @@ None.
   its goal only "within reach". Materials from the ship count like any others.
 - The colony has to have what it replaces, so it builds its first forge before it can win.
 - A chain counts every material and all the wear of its own jobs. It needn't feed or house anyone.
+- In winter, `plan` ends a chain that has farming in it by saying that it has to wait for spring.
 - Victory takes one chain that remakes all five essentials, and comes as soon as the adviser finds
   it. Her search has a budget, so on rare occasions she misses one, and the game goes on.
 - Defeat comes at a season's end, when everyone is dead or an essential is judged lost. One that's

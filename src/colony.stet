@@ -30,7 +30,7 @@ pub fn Colony.free_workers(self) -> Int { @settlers - @busy }
 
 pub type Refusal = nobody_free | frozen_ground | unequipped(List<Lack>)
 
-fn Colony.is_frozen_for(self, recipe: Recipe) -> Bool {
+pub fn Colony.is_frozen_for(self, recipe: Recipe) -> Bool {
   @season() == :winter and recipe.gives(:food)
 }
 

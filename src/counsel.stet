@@ -1,6 +1,7 @@
 // The adviser's words.
 import ./adviser { Verdict, judge }
 import ./chain { Chain }
+import ./colony { Colony }
 import ./goods { Item, essentials }
 import ./page { Page, counted, graded, listed, tool_name }
 import ./reach { Reach }
@@ -82,13 +83,18 @@ pub fn warn(edit page: Page, stock: Stock) {
   }
 }
 
-pub fn plan(edit page: Page, stock: Stock, item: Item) {
-  verdict = judge(stock, item)
+pub fn plan(edit page: Page, colony: Colony, item: Item) {
+  verdict = judge(colony.stock, item)
   page.say("{item.title()}: {summary(verdict)}.")
   match verdict {
-    :replaceable(chain) | :within_reach(chain) => show_chain(edit page, chain)
+    :replaceable(chain) | :within_reach(chain) => {
+      show_chain(edit page, chain)
+      if chain.steps.any(step => colony.is_frozen_for(step.recipe)) {
+        page.say("Nothing grows in winter, so this has to wait for spring.")
+      }
+    }
     :in_doubt => {}
-    :lost => why_lost(edit page, Reach(stock), item)
+    :lost => why_lost(edit page, Reach(colony.stock), item)
   }
 }
 

@@ -6,7 +6,7 @@ import ./stock { Tool }
 
 fn plan_text(stock: Stock, item: Item) -> Text {
   var page = Page()
-  plan(edit page, stock, item)
+  plan(edit page, Colony(stock, 1), item)
   page.text
 }
 

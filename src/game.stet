@@ -79,7 +79,7 @@ fn Game.obey(edit self, edit page: Page, command: Command) {
     :aboard(order) => @obey_aboard(edit page, order)
     :ashore(order) => @obey_ashore(edit page, order)
     :advise => counsel.advise(edit page, @colony().stock)
-    :plan(item) => counsel.plan(edit page, @colony().stock, item)
+    :plan(item) => counsel.plan(edit page, @colony(), item)
   }
 }
 
