@@ -16,6 +16,10 @@ None.
 8. I'm never defeated without having been warned: at the landing, by the job that did it, or by `end`.
 9. What `end` warns of is just what happens if I type it again, and it never asks when nothing is at
    stake.
+10. A schedule does just what it shows, whether I type it or follow it: nothing is refused, nobody
+    dies, and I get what its heading names.
+11. Asking for a schedule changes nothing in the colony, and neither sets nor clears a warning.
+12. `follow` never carries out a schedule that was made for a colony other than the one I have now.
 
 ## Other rules
 - Workers choose their own tools: the ship's last, and otherwise the crudest that will do, and then
@@ -45,3 +49,18 @@ None.
   an essential lost, unless one was lost before the landing.
 - "One breakage from being lost" supposes that the tool breaks now, with its remaining wear unused.
 - A planet has one source each of bricks, fuel, bellows and ore, and a third of them have no copper.
+- No job or `end` in a schedule has anything to warn of. A landing can still warn.
+- An item's schedule stops after the `end` of the season that first makes one, or after winter's if
+  that's autumn. It leaves no essential lost, and none in doubt that had a chain when I asked.
+- A schedule that wins by then stops at the winning order, and is headed `victory`.
+- If `plan`'s chain meets those rules, with its jobs in order and each as early as possible, that's
+  the schedule. The same colony always gets the same one, in whatever order it was packed.
+- `schedule` gives `plan`'s reply for a lost item. When an essential is lost, she finds no safe
+  schedule for anything else, even victory. Both replies stop the line.
+- A schedule is dropped when it's finished, or when a job, `undo`, `end`, `pack`, `unpack` or
+  `suggest` of my own is carried out, even in part or to no effect. Nothing else drops it, but the
+  next one that's shown takes its place.
+- `follow` takes its count as a job does, and prints no prompt between rows. Running out of rows
+  doesn't stop its line. In orbit it says to land first, with or without a schedule.
+- A victory says how many rows I've followed in the whole game, if any, even when the winning order
+  was my own. Rows that I typed myself don't count, and a defeat says nothing of them.
