@@ -4,7 +4,9 @@ import ./colony { Season }
 import ./goods { Item, Material, items }
 import ./ledger { Ledger }
 import ./reader { printed_jobs, unwrapped }
-import ./samples { every_planet, gentle, harsh, lean_stock, made, shipped, stock_of, worn }
+import ./samples {
+  colony_in, every_planet, gentle, harsh, lean_stock, made, shipped, stock_of, worn,
+}
 import ./steward
 import ./stock { Stock }
 import ./stock
@@ -205,14 +207,6 @@ fn Game.reply(edit self, line: Str) -> Text {
 }
 
 fn settled(colony: Colony) -> Game { Game { phase: :settling(Turn { colony }) } }
-
-// The settlers have been idle and well fed until this season, so the stock is just as it's given.
-fn colony_in(season: Season, take stock: Stock, settlers: Size) -> Colony {
-  stock.add(2 * Int(season) * settlers, :food)
-  var colony = Colony(stock, settlers)
-  while colony.season() != season { _ = colony.end_season() }
-  colony
-}
 
 test "each planet's victory shows a chain that remakes all five without the ship's tools" {
   set_time_limit(240s)

@@ -1,5 +1,6 @@
 // Planets, tools and stocks that the tests share.
 import random
+import ./colony { Colony, Season }
 import ./goods { Material, Model, Wear }
 import ./planet { Planet }
 import ./stock { Stock, Tool }
@@ -19,6 +20,14 @@ pub fn stock_of(planet: Planet, tools: [Tool], goods: [(Size, Material)] = []) -
   var stock = Stock(planet, tools)
   for (count, material) in goods { stock.add(count, material) }
   stock
+}
+
+// The settlers have been idle and well fed until this season, so the stock is just as it's given.
+pub fn colony_in(season: Season, take stock: Stock, settlers: Size) -> Colony {
+  stock.add(2 * Int(season) * settlers, :food)
+  var colony = Colony(stock, settlers)
+  while colony.season() != season { _ = colony.end_season() }
+  colony
 }
 
 pub type Few = Int where 1 <= it <= 8
