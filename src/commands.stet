@@ -2,6 +2,7 @@
 import ./goods { Item, Kind, essentials, items }
 import ./hold { Cargo }
 import ./recipes { Recipe }
+import ./schedule { Goal }
 
 pub type Times = Int where it >= 1
 
@@ -11,6 +12,7 @@ pub type Command =
   | recipes
   | advise
   | plan(Item)
+  | schedule(Goal)
   | quit
   | aboard(ShipOrder)
   | ashore(ColonyOrder)
@@ -22,6 +24,7 @@ pub table Mistake | message: Str {
   unknown_command | "Nobody knows what that means. Try 'help', or 'recipes' for the names of jobs."
   unknown_cargo   | "Name something from the list, as in 'pack saw'. 'look' shows the list."
   unknown_item    | "Name a tool or a material, as in 'plan forge' or 'plan planks'."
+  unknown_goal    | "Name a tool, a material or victory, as in 'schedule forge'."
   bad_number      | "That isn't a number of times that anyone could do it."
 }
 
@@ -33,7 +36,10 @@ pub fn parse(text: Str) -> Command {
     ["look" | "status"] => :look
     ["recipes"] => :recipes
     ["advise" | "advice" | "adviser"] => :advise
-    ["plan", ..] => :plan(parse_item(words[1..].join(" ")))
+    ["plan", ..] => :plan(parse_item(words[1..].join(" ")) else fail Mistake.unknown_item)
+    ["schedule", "victory"] => :schedule(:victory)
+    ["schedule", ..] =>
+      :schedule(:item(parse_item(words[1..].join(" ")) else fail Mistake.unknown_goal))
     ["quit" | "exit"] => :quit
     ["pack" | "unpack", ..] => {
       (name, times) = split_count(words[1..])
@@ -56,14 +62,14 @@ pub fn parse(text: Str) -> Command {
 }
 
 // A kind of tool, such as "saw", stands for the essential of that kind.
-fn parse_item(name: Str) -> Item {
+fn parse_item(name: Str) -> Item? {
   if Kind.from_name(name) is some(kind) {
     return :tool(
       essentials.first_where(model => model.kind == kind) else panic("each kind has one")
     )
   }
 
-  items.first_where(item => is_named(item.title(), name)) else fail Mistake.unknown_item
+  items.first_where(item => is_named(item.title(), name))
 }
 
 fn is_named(title: Str, typed: Str) -> Bool { title.trim_suffix("s") == typed.trim_suffix("s") }

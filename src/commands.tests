@@ -3,9 +3,10 @@ test "every job can be ordered by its title" {
   expect parse(recipe.title()) == :ashore(:work(recipe, 1))
 }
 
-test "every item can be planned by its title" {
+test "every item can be planned or scheduled by its title" {
   item = each(items)
   expect parse("plan {item.title()}") == :plan(item)
+  expect parse("schedule {item.title()}") == :schedule(:item(item))
 }
 
 test "a count can come first or last" {
@@ -22,6 +23,10 @@ expect parse("unpack plank") == :aboard(:unpack(:planks, 1))
 expect parse("plan saw") == :plan(:tool(:iron_saw))
 expect parse("pack") fails :unknown_cargo
 expect parse("plan") fails :unknown_item
+expect parse("plan victory") fails :unknown_item
+expect parse("Schedule VICTORY") == :schedule(:victory)
+expect parse("schedule saw") == :schedule(:item(:tool(:iron_saw)))
+expect parse("schedule") fails :unknown_goal
 expect parse("dance") fails :unknown_command
 
 test "no text makes it panic" (text: Text) {

@@ -1,12 +1,14 @@
 // The adviser's words.
 import ./adviser { Verdict, judge }
 import ./chain { Chain }
+import ./chronicle
 import ./colony { Colony }
 import ./goods { Item, essentials }
 import ./page { Page, counted, graded, listed, tool_name }
 import ./reach { Reach }
 import ./recipes { Recipe }
 import ./risks { Risk }
+import ./schedule { Order, Schedule }
 import ./stock { Stock }
 
 pub fn advise(edit page: Page, stock: Stock) {
@@ -100,10 +102,7 @@ pub fn plan(edit page: Page, colony: Colony, item: Item) {
 
 // Each row of jobs is a line that the player could type.
 pub fn show_chain(edit page: Page, chain: Chain) {
-  page.comma_rows(chain.steps.chunks_by(step => step.recipe).map(run => {
-    title = run[0].recipe.title()
-    if run.size == 1 { title } else { "{title} x{run.size}" }
-  }))
+  page.comma_rows(as_typed(chain.steps.map(step => Order.job(step.recipe))))
 
   ship_uses = chain.steps.flat_map(step => step.used).filter(use => use.tool.is_from_ship)
   var costs = List<Text>()
@@ -115,4 +114,24 @@ pub fn show_chain(edit page: Page, chain: Chain) {
   if not costs.is_empty() {
     page.say("Wear on the ship's tools, before meals and roofs: {costs.join(", ")}.")
   }
+}
+
+pub fn show_schedule(edit page: Page, schedule: Schedule) {
+  dated = List.filled_by(schedule.orders.size, at => {
+    (chronicle.date(schedule.colonies[at]), schedule.orders[at])
+  })
+
+  rows = dated.group_by(((date, _)) => date)
+  jobs = schedule.orders.count(order => order is :job(_))
+  page.say("{schedule.goal.title()}: {jobs.with_noun("job")} in {rows.size.with_noun("season")}.")
+  for date, row in rows {
+    page.comma_rows(as_typed(row.map(((_, order)) => order)), "{date}:")
+  }
+}
+
+fn as_typed(orders: [Order]) -> List<Text> {
+  orders.chunks_by(order => order).map(run => {
+    title = run[0].title()
+    if run.size == 1 { title } else { "{title} x{run.size}" }
+  })
 }

@@ -11,6 +11,8 @@ import ./page { Page }
 import ./planet { Planet }
 import ./reach { Reach }
 import ./recipes { Recipe }
+import ./schedule { Goal }
+import ./scheduler
 
 type Phase = packing(Hold) | settling(Turn) | over
 
@@ -26,6 +28,9 @@ pub type Game { phase: Phase, is_warned: Bool = false }
 
 // A command that couldn't be carried out.
 type Rebuff { reason: Text }
+
+// A command that couldn't be carried out, and has said why.
+type Explained {}
 
 pub fn Game.start(edit page: Page, seed: u64) -> Game {
   hold = Hold(Planet.from_seed(seed))
@@ -46,6 +51,7 @@ pub fn Game.answer(edit self, edit page: Page, line: Str) {
       match e {
         Mistake(mistake) => page.say(mistake.message)
         Rebuff(rebuff) => page.say(rebuff.reason)
+        Explained(_) => {}
       }
 
       if at + 1 < parts.size { page.say("The rest of that line was skipped.") }
@@ -80,7 +86,20 @@ fn Game.obey(edit self, edit page: Page, command: Command) {
     :ashore(order) => @obey_ashore(edit page, order)
     :advise => counsel.advise(edit page, @colony().stock)
     :plan(item) => counsel.plan(edit page, @colony(), item)
+    :schedule(goal) => @offer_schedule(edit page, goal)
   }
+}
+
+fn Game.offer_schedule(self, edit page: Page, goal: Goal) {
+  colony = @colony()
+  if goal is :item(item) and Reach(colony.stock).is_lost(item) {
+    counsel.plan(edit page, colony, item)
+    fail Explained {}
+  }
+
+  schedule = scheduler.find(colony, goal)
+    else fail Rebuff { reason: "The adviser finds no safe schedule for that." }
+  counsel.show_schedule(edit page, schedule)
 }
 
 fn Game.look(self, edit page: Page) {

@@ -722,3 +722,124 @@ test "the audited years come to each kind of warning" {
   ]
   expect events.filter(event => not transcripts.any(text => text.contains(event))) == []
 }
+
+const two_saws = "pack axe, pack spade, pack hammer, pack 2 saws"
+const stocked_landing = "{two_saws}, pack 6 food, pack 2 planks, land"
+const six_settlers = "pack axe, pack spade, pack hammer, pack saw, pack 2 settlers, pack 6 food"
+const none_found = "The adviser finds no safe schedule for that."
+const skipped = "The rest of that line was skipped."
+
+test "in orbit, a schedule lays out plan's chain for the colony that would land" {
+  expect reply(["{two_saws}, pack 6 food", "schedule bellows"]) == """
+    bellows: 6 jobs in 2 seasons.
+    Year 1, spring: chop, saw planks x2, cut reeds, end
+    Year 1, summer: cut reeds, reed bellows, end
+    [In orbit: 2 crates free]
+
+    """
+  var game = played(3, [six_settlers])
+  expect game.reply("schedule furnace") == """
+    furnace: 10 jobs in 2 seasons.
+    Year 1, spring: chop, saw planks, hunt x2, hide bellows, quarry, end
+    Year 1, summer: saw bricks, quarry, saw bricks, furnace, end
+    [In orbit: 0 crates free]
+
+    """
+}
+
+test "a schedule starts with the workers who are free now" {
+  expect reply([stocked_landing, "schedule bricks"])
+    .starts_with("bricks: 2 jobs in 1 season.\nYear 1, spring: quarry, saw bricks, end\n[")
+  expect reply([stocked_landing, "chop 3", "schedule bricks"]) == """
+    bricks: 2 jobs in 2 seasons.
+    Year 1, spring: quarry, end
+    Year 1, summer: saw bricks, end
+    [Year 1, spring: 1 worker free]
+
+    """
+}
+
+test "a schedule that makes its item in autumn sees the winter out" {
+  expect reply([stocked_landing, "chop, saw planks 2, end", "schedule furnace"]) == """
+    furnace: 8 jobs in 3 seasons.
+    Year 1, summer: cut reeds x2, reed bellows, quarry, end
+    Year 1, autumn: saw bricks, quarry, saw bricks, furnace, end
+    Year 1, winter: end
+    [Year 1, summer: 4 workers free]
+
+    """
+}
+
+test "a schedule waits for spring to farm" {
+  expect reply([stocked_landing, "end, end, end", "schedule food"]) == """
+    food: 1 job in 2 seasons.
+    Year 1, winter: end
+    Year 2, spring: till, end
+    {idle_winter}
+
+    """
+}
+
+test "a long row wraps between its orders" {
+  var game = settled(Colony(played(1, [six_settlers]).colony().stock, 12))
+  expect game.reply("schedule furnace") == """
+    furnace: 11 jobs in 1 season.
+    Year 1, spring: chop, saw planks x2, cut reeds x2, reed bellows, quarry,
+      saw bricks, quarry, saw bricks, furnace, end
+    [Year 1, spring: 12 workers free]
+
+    """
+}
+
+test "a schedule for a lost item gives plan's reply, and stops the line" {
+  expect reply([stocked_landing, "schedule hides, chop"]) == """
+    hides: LOST: no chain can ever make it.
+      Why: this planet has no source of it.
+    {skipped}
+    [Year 1, spring: 4 workers free]
+
+    """
+}
+
+test "a schedule needs a goal" {
+  expect reply([each("schedule", "schedule moon")])
+    .starts_with("Name a tool, a material or victory, as in 'schedule forge'.\n[")
+}
+
+test "there's no safe schedule once an essential is lost" {
+  expect reply(["pack axe, pack 9 food", "schedule {each("timber", "victory")}"])
+    .starts_with("{none_found}\n[")
+}
+
+test "there's no safe schedule in a winter without food, and end's warning still stands" {
+  var game = played(1, ["{two_saws}, pack 3 food, pack 2 planks, land", "end, end, end", "end"])
+  expect game.reply("schedule timber") == "{none_found}\n{idle_winter}\n"
+  expect game.reply("schedule victory, follow") == "{none_found}\n{skipped}\n{idle_winter}\n"
+  expect game.reply("end").contains("The kingdom buries its dead: 2 of hunger.")
+}
+
+// It's the second winter, nobody is free, and the makings of a forge are in store.
+fn nearly_won() -> Game {
+  played(1, [
+    "{two_saws}, pack settler, pack 4 food, land",
+    "fell, quarry 2, stone hammer, stone axe, end",
+    "wooden spade, cut reeds 4, end",
+    "saw planks 2, reed bellows, plough, saw bricks, end",
+    "chop, saw planks 2, quarry, saw bricks, end",
+    "furnace, plough 2, cut peat 2, sluice sand, end",
+    "till 2, quarry 2, fell, smelt iron, end",
+    "plough, saw bricks 2, wooden spade, sluice sand, cut peat, end",
+    "saw planks 3, smelt iron, reed bellows, cut peat",
+  ])
+}
+
+test "a chain that wins on its way is cut short, and headed victory" {
+  var game = nearly_won()
+  expect game.reply("schedule saw") == """
+    victory: 4 jobs in 2 seasons.
+    Year 2, winter: end
+    Year 3, spring: mine malachite, smelt copper, copper hammer, forge
+    [Year 2, winter: 0 workers free]
+
+    """
+}

@@ -6,7 +6,22 @@ import ./goods { Item, essentials }
 import ./recipes { Recipe }
 
 pub type Goal = item(Item) | victory
+
+pub fn Goal.title(self) -> Text {
+  match self {
+    :item(item) => item.title()
+    :victory => "victory"
+  }
+}
+
 pub type Order = job(Recipe) | end
+
+pub fn Order.title(self) -> Text {
+  match self {
+    :job(recipe) => recipe.title()
+    :end => "end"
+  }
+}
 
 pub fn Order.makes(self, goal: Goal) -> Bool {
   self is :job(recipe) and goal == :item(recipe.item())
