@@ -83,6 +83,9 @@ pub fn help(edit page: Page) {
     ["look", "show the hold, or the colony"],
     ["advise", "ask what's one breakage from being lost"],
     ["plan forge", "ask for a chain of recipes that makes something"],
+    ["schedule forge", "ask for safe orders, by season, that make something"],
+    ["schedule victory", "ask for safe orders that win"],
+    ["follow, follow 3", "carry out the schedule's next season, or several"],
     ["quit", "give up the crown"],
   ])
 

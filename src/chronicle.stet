@@ -127,3 +127,10 @@ pub fn ending(edit page: Page, colony: Colony, fate: Fate) {
       """
   })
 }
+
+pub fn credit_adviser(edit page: Page, colony: Colony, rows_followed: Size) {
+  seasons = (colony.age + 1).with_noun("season")
+  if rows_followed > 0 {
+    page.say("The adviser gave orders in {rows_followed} of {seasons}.")
+  }
+}

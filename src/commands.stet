@@ -13,6 +13,7 @@ pub type Command =
   | advise
   | plan(Item)
   | schedule(Goal)
+  | follow(Times)
   | quit
   | aboard(ShipOrder)
   | ashore(ColonyOrder)
@@ -54,6 +55,8 @@ pub fn parse(text: Str) -> Command {
     ["end"] => :ashore(:end)
     else => {
       (name, times) = split_count(words)
+      if name == "follow" { return :follow(times) }
+
       recipe = Recipe.all.first_where(recipe => is_named(recipe.title(), name))
         else fail Mistake.unknown_command
       :ashore(:work(recipe, times))

@@ -27,6 +27,9 @@ expect parse("plan victory") fails :unknown_item
 expect parse("Schedule VICTORY") == :schedule(:victory)
 expect parse("schedule saw") == :schedule(:item(:tool(:iron_saw)))
 expect parse("schedule") fails :unknown_goal
+expect parse("follow") == :follow(1) and parse("follow 3") == :follow(3)
+expect parse("follow 0") fails :bad_number
+expect parse("follow forge") fails :unknown_command
 expect parse("dance") fails :unknown_command
 
 test "no text makes it panic" (text: Text) {

@@ -3,7 +3,7 @@ import ./adviser
 import ./briefing
 import ./chronicle
 import ./colony { Colony, Fate, has_earned, setback }
-import ./commands { ColonyOrder, Command, Mistake, ShipOrder }
+import ./commands { ColonyOrder, Command, Mistake, ShipOrder, Times }
 import ./counsel
 import ./goods { essentials }
 import ./hold { Hold }
@@ -11,7 +11,7 @@ import ./page { Page }
 import ./planet { Planet }
 import ./reach { Reach }
 import ./recipes { Recipe }
-import ./schedule { Goal }
+import ./schedule { Goal, Schedule }
 import ./scheduler
 
 type Phase = packing(Hold) | settling(Turn) | over
@@ -23,14 +23,22 @@ type Turn { colony: Colony, past: List<Colony> = [], is_warned: Bool = false }
     if @is_warned { identical(@colony, old @colony) }
   }
 
-// `is_warned` says that the player has been told not to land with the hold as it is.
-pub type Game { phase: Phase, is_warned: Bool = false }
+// `is_warned` says that the player has been told not to land with the hold as it is. `schedule` is
+// what's left of the last one that was shown.
+pub type Game {
+  phase: Phase,
+  is_warned: Bool = false,
+  schedule: Schedule? = none,
+  rows_followed: Size = 0,
+}
 
 // A command that couldn't be carried out.
 type Rebuff { reason: Text }
 
 // A command that couldn't be carried out, and has said why.
 type Explained {}
+
+const land_first = "You have to 'land' first."
 
 pub fn Game.start(edit page: Page, seed: u64) -> Game {
   hold = Hold(Planet.from_seed(seed))
@@ -87,10 +95,11 @@ fn Game.obey(edit self, edit page: Page, command: Command) {
     :advise => counsel.advise(edit page, @colony().stock)
     :plan(item) => counsel.plan(edit page, @colony(), item)
     :schedule(goal) => @offer_schedule(edit page, goal)
+    :follow(rows) => @follow(edit page, rows)
   }
 }
 
-fn Game.offer_schedule(self, edit page: Page, goal: Goal) {
+fn Game.offer_schedule(edit self, edit page: Page, goal: Goal) {
   colony = @colony()
   if goal is :item(item) and Reach(colony.stock).is_lost(item) {
     counsel.plan(edit page, colony, item)
@@ -100,6 +109,33 @@ fn Game.offer_schedule(self, edit page: Page, goal: Goal) {
   schedule = scheduler.find(colony, goal)
     else fail Rebuff { reason: "The adviser finds no safe schedule for that." }
   counsel.show_schedule(edit page, schedule)
+  @schedule = schedule
+}
+
+fn Game.follow(edit self, edit page: Page, rows: Times) {
+  if @phase is not :settling(_) { fail Rebuff { reason: land_first } }
+  if @schedule is none {
+    fail Rebuff { reason: "There's no schedule to follow. Try 'schedule forge'." }
+  }
+
+  for _ in 0..rows {
+    @follow_row(edit page)
+    if @schedule is none { break }
+  }
+}
+
+fn Game.follow_row(edit self, edit page: Page) {
+  @rows_followed += 1
+  while @schedule.take() is some(schedule) {
+    order = schedule.orders[0]
+    @obey_ashore(edit page, match order {
+      :job(recipe) => :work(recipe, 1)
+      :end => :end
+    })
+
+    @schedule = schedule.rest()
+    if order is :end { break }
+  }
 }
 
 fn Game.look(self, edit page: Page) {
@@ -133,6 +169,7 @@ fn Game.obey_aboard(edit self, edit page: Page, order: ShipOrder) {
       }
 
       hold = trial
+      @schedule = none
       briefing.packing_list(edit page, hold)
     }
     :unpack(cargo, times) => {
@@ -142,10 +179,12 @@ fn Game.obey_aboard(edit self, edit page: Page, order: ShipOrder) {
       }
 
       hold = trial
+      @schedule = none
       briefing.packing_list(edit page, hold)
     }
     :suggest => {
       hold = Hold.suggested(hold.planet)
+      @schedule = none
       briefing.packing_list(edit page, hold)
     }
     :land => {
@@ -166,10 +205,11 @@ fn Game.obey_aboard(edit self, edit page: Page, order: ShipOrder) {
 }
 
 fn Game.obey_ashore(edit self, edit page: Page, order: ColonyOrder) {
-  if edit @phase is not :settling(turn) { fail Rebuff { reason: "You have to 'land' first." } }
+  if edit @phase is not :settling(turn) { fail Rebuff { reason: land_first } }
   match order {
     :work(recipe, times) => for _ in 0..times {
       turn.work(edit page, recipe)
+      @schedule = none
 
       // Victory comes at once, but defeat waits for the season's end, so that it can be undone.
       fate = turn.colony.fate() else continue
@@ -183,9 +223,13 @@ fn Game.obey_ashore(edit self, edit page: Page, order: ColonyOrder) {
     :jobs if turn.colony.free_workers() == 0 => page.say(chronicle.nobody_free)
     :jobs =>
       briefing.recipe_table(edit page, Recipe.all.filter(recipe => turn.colony.can_work(recipe)))
-    :undo => turn.undo(edit page)
+    :undo => {
+      turn.undo(edit page)
+      @schedule = none
+    }
     :end => {
       turn.end(edit page)
+      @schedule = none
       if turn.colony.fate() is some(fate) { @finish(edit page, fate) } else { @look(edit page) }
     }
   }
@@ -208,6 +252,7 @@ fn Game.finish(edit self, edit page: Page, fate: Fate) {
   }
 
   chronicle.ending(edit page, colony, fate)
+  if fate is :renewed(_) { chronicle.credit_adviser(edit page, colony, @rows_followed) }
   @phase = :over
 }
 

@@ -58,6 +58,12 @@ pub fn Schedule.rehearse(start: Colony, goal: Goal, orders: [Order]) -> Schedule
   none
 }
 
+// Returns what's left after the first order, if anything is.
+pub fn Schedule.rest(self) -> Schedule? {
+  if @orders.size == 1 { return none }
+  Schedule { goal: @goal, orders: @orders[1..], colonies: @colonies[1..] }
+}
+
 // Returns none if the order would be refused, or if someone would die.
 pub fn carry_out(take colony: Colony, order: Order) -> Colony? {
   match order {
