@@ -112,7 +112,7 @@ fn Attempt.spare_better_tools(edit self, recipe: Recipe) -> Bool {
   @jobs.size > done
 }
 
-fn is_crudest_for(model: Model, need: Need) -> Bool {
+pub fn is_crudest_for(model: Model, need: Need) -> Bool {
   model.kind == need.kind and model.quality == need.quality
 }
 
