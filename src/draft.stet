@@ -21,7 +21,7 @@ const max_project_jobs = 500
 
 pub type Draft {
   goal: Goal,
-  book: [Recipe],
+  book: List<Recipe>,
   tactics: Tactics,
   pub readonly colony: Colony,
   pub readonly orders: List<Order> = [],

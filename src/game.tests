@@ -480,7 +480,7 @@ type Audit {
 fn Audit.new(colony: Colony) -> Audit {
   Audit {
     game: settled(colony),
-    ledger: Ledger { ..Ledger(colony.stock, colony.settlers), age: colony.age },
+    ledger: Ledger { ..Ledger(colony.stock, colony.settlers), busy: colony.busy, age: colony.age },
     told_of_loss_at: if colony.fate() is some(:stranded(_)) { 0 } else { none },
   }
 }
@@ -936,4 +936,67 @@ test "a defeat says nothing of the rows that were followed" {
 
 test "help explains schedule and follow" {
   expect reply(["help"]).contains(each("\nschedule forge ", "\nschedule victory ", "\nfollow,"))
+}
+
+// Asks for a schedule, types its orders one by one beside the plain model, and checks each of the
+// rules for a schedule. Then follows it. Returns its heading, or none if none was shown.
+fn audit_schedule(take game: Game, asked: Str) -> Text? {
+  (start, before) = (game.colony(), copy game)
+  text = game.reply("schedule {asked}")
+  expect game.phase == before.phase
+  if text.starts_with(none_found) or text.contains("LOST") { return none }
+
+  expect text.lines().all(line => line.size <= 80)
+  joined = text.replace("\n  ", " ")
+  lines = joined.lines()
+  rows = lines[1..lines.size - 1]
+  var audit = Audit(start), jobs = 0, last_age: Int? = none
+  for row in rows {
+    (date, some(orders)) = row.cut_text(": ") else panic("a row has a date")
+    expect audit.ledger.prompt().starts_with("[{date}:")
+    expect last_age is not some(age) or audit.ledger.age <= age
+
+    audit.transcript.clear()
+    for job in printed_jobs("  {orders.trim_suffix("end")}") {
+      report = audit.ledger.work(job) else panic("the model refuses the job")
+      expect audit.reply(job.title()).starts_with(report)
+      expect not audit.transcript.contains("Now no new")
+      jobs += 1
+      if job.item().title() == asked and last_age is none {
+        last_age = audit.ledger.age + if date.ends_with("autumn") { 1 } else { 0 }
+      }
+    }
+
+    if orders.ends_with("end") {
+      report = audit.ledger.end()
+      expect audit.reply("end").starts_with(report) and not report.contains("dead")
+    }
+
+    typed = without_prompts(audit.transcript)
+    seasons = audit.ledger.age + 1
+    credit =
+      " The adviser gave orders in {game.rows_followed + 1} of {seasons.with_noun("season")}."
+    expect without_prompts(game.reply("follow"))
+      == typed + if audit.game.is_over() { credit } else { "" }
+  }
+
+  expect game.phase == audit.game.phase and game.schedule is none
+  has_won = audit.transcript.contains("VICTORY")
+  if not has_won {
+    expect last_age == audit.ledger.age - 1 and not game.is_over()
+    doubts = adviser.endangered(start.stock)
+    expect adviser.endangered(audit.ledger.stock()).all(item => doubts.has(item))
+  }
+
+  name = if has_won { "victory" } else { asked }
+  expect lines[0] == "{name}: {jobs.with_noun("job")} in {rows.size.with_noun("season")}."
+  lines[0]
+}
+
+fn without_prompts(text: Str) -> Text {
+  unwrapped(text.split_text(" free]").map(part => part.cut_text("[Year").0).join(" "))
+}
+
+test "the hardest planet has safe schedules for the forge and for victory" {
+  expect audit_schedule(played(603, ["suggest, land"]), each("forge", "victory")) is not none
 }

@@ -1,0 +1,59 @@
+import ./colony { Season }
+import ./goods { Material }
+import ./hold { Cargo, Hold }
+import ./planet { Planet }
+import ./samples { colony_in, gentle, made, shipped, stock_of }
+
+const timber = Goal.item(:material(:timber))
+const forge = Goal.item(:tool(:forge))
+
+fn found(colony: Colony, goal: Goal) -> Text? {
+  (try find(colony, goal)).orders.map(order => order.title()).join(", ")
+}
+
+test "it adds just the farming that plan's chain leaves out" {
+  schedule = find(Hold.suggested(Planet.from_seed(1)).land(), timber) else panic("there's a way")
+  expect schedule.orders is [:job(:chop | :fell), :job(:plough), :end]
+    | [:job(:plough), :job(:chop | :fell), :end]
+}
+
+test "the order of packing makes no difference" {
+  cargo = [Cargo.axe, :spade, :hammer, :food, :saw, :hammer, :saw]
+  var forward = Hold(gentle), backward = Hold(gentle)
+  for piece in cargo { expect forward.pack(piece) }
+  for piece in reverse cargo { expect backward.pack(piece) }
+
+  goal = each(forge, :victory)
+  orders = found(forward.land(), goal)
+  expect orders is not none and orders == found(backward.land(), goal)
+}
+
+// Two jobs would win this: a forge, and a crude tool of the colony's own.
+fn almost_renewed(season: Season, food: Size, settlers: Size) -> Colony {
+  stores: List<(Size, Material)> = [
+    (food, :food),
+    (6, :bricks),
+    (9, :bellows),
+    (2, :iron),
+    (1, :stone),
+  ]
+  tools = essentials[..4].map(model => shipped(model, if model == :iron_spade { 1 } else { 9 }))
+  colony_in(season, stock_of(gentle, tools, stores), settlers)
+}
+
+test "it finds a win that comes just before a famine" {
+  expect found(almost_renewed(:winter, 0, 2), :victory) is not none
+  expect found(almost_renewed(:autumn, 2, 1), :victory) is not none
+  expect found(almost_renewed(:winter, 0, 1), :victory) is none
+}
+
+test "a lone settler can win, however long it takes" {
+  colony = Colony(Hold.suggested(gentle).land().stock, 1)
+  schedule = find(colony, :victory) else panic("there's a way")
+  expect schedule.orders.count(order => order == :end) > 20
+}
+
+test "it feeds a large colony that has a hoard of tools" {
+  tools = List.filled(300, made(:stone_axe)) + List.filled(9, made(:iron_saw))
+  expect found(colony_in(:autumn, stock_of(gentle, tools), 200), :victory) is not none
+}
