@@ -7,6 +7,7 @@ import ./reader { printed_jobs, unwrapped }
 import ./samples {
   colony_in, every_planet, gentle, harsh, lean_stock, made, shipped, stock_of, worn,
 }
+import ./schedule { Order }
 import ./steward
 import ./stock { Stock }
 import ./stock
@@ -999,4 +1000,98 @@ fn without_prompts(text: Str) -> Text {
 
 test "the hardest planet has safe schedules for the forge and for victory" {
   expect audit_schedule(played(603, ["suggest, land"]), each("forge", "victory")) is not none
+}
+
+test "with the suggested cargo, every planet has both schedules, in 20 seasons at most" {
+  set_time_limit(600s)
+  asked = each("forge", "victory")
+  for planet in every_planet() {
+    heading = audit_schedule(settled(Hold.suggested(planet).land()), asked) else panic("{planet}")
+    expect heading.words().get(4)?.to_int() is some(seasons) and seasons <= 20
+  }
+}
+
+// Types plan's chain, with each job as early as it can be done. Returns the game that this leads
+// to, or none if it breaks one of the rules for a schedule.
+fn typed_plan(take game: Game, item: Item) -> Game? {
+  doubts = adviser.endangered(game.colony().stock)
+  text = game.reply("plan {item.title()}")
+  if text.contains("LOST") or text.contains("IN DOUBT") { return none }
+
+  var jobs = printed_jobs(text), is_made = false
+  loop {
+    var report: Text = ""
+    if jobs.first() is some(job) { report = game.reply(job.title()) }
+    if report.starts_with("Made") {
+      if jobs.remove(0).item() == item { is_made = true }
+    } else {
+      report = unwrapped(game.reply("end"))
+    }
+
+    if report.contains("VICTORY") { return game }
+    if game.is_over() or report.contains("Now no new") or report.contains(ask_again) { return none }
+    if is_made and report.starts_with("The settlers eat") and not report.contains("winter:") {
+      break
+    }
+  }
+
+  if adviser.endangered(game.colony().stock).all(other => doubts.has(other)) { game } else { none }
+}
+
+// Asks a struggling colony for a schedule, partway through a season. Returns what kind it got.
+fn audit_lean_schedule(seed: u64) -> Text {
+  var rng = random.new(seed)
+  var stock = lean_stock(rng.below(1_000_000), essentials[..rng.below(5)])
+  stock.add(rng.below(80), :food)
+  var game = settled(colony_in(Season.all[rng.below(4)], stock, 1 + rng.below(8)))
+  for _ in 0..4 {
+    _ = game.reply(Recipe.all[rng.below(Recipe.all.size)].title())
+    if game.is_over() { return "over" }
+  }
+
+  item = items[rng.below(items.size)]
+  heading = audit_schedule(game, item.title())
+  kind = match heading {
+    some(line) => if line.starts_with("victory") { "victory" } else { "item" }
+    none => "none"
+  }
+
+  planned = typed_plan(game, item) else return kind
+  _ = game.reply("schedule {item.title()}")
+  schedule = game.schedule else panic("plan's chain is safe")
+  jobs = schedule.orders.filter(order => order != :end)
+  chain = printed_jobs(game.reply("plan {item.title()}")).map(job => Order.job(job))
+  expect jobs == chain[..jobs.size]
+  _ = game.reply("follow 999")
+  expect game.phase == planned.phase
+  "{kind} by plan"
+}
+
+test "a mid-game schedule keeps the rules, and is plan's chain whenever that does" (seed: u64) {
+  set_time_limit(240s)
+  _ = audit_lean_schedule(seed)
+}
+
+test "the audited colonies come to each kind of schedule" {
+  set_time_limit(240s)
+  kinds = List.filled_by(100, seed => audit_lean_schedule(u64(seed)))
+  expected = ["none", "item", "victory", "item by plan", "victory by plan"]
+  expect expected.filter(kind => not kinds.has(kind)) == []
+}
+
+test "asking for a schedule neither sets nor clears a warning" {
+  (setup, order) = each(
+    ("suggest, land", "end"),
+    ("pack axe, pack spade, pack hammer, pack 9 food, pack 3 planks", "land"),
+  )
+  asking = "schedule {each("timber", "victory", "hides", "moon")}"
+  expect reply([setup, order]).contains("again")
+  expect reply([setup, asking, order]) == reply([setup, order])
+  expect reply([setup, order, asking, order]) == reply([setup, order, order])
+}
+
+test "a landing that has to be typed twice keeps a schedule" {
+  var game = played(9, ["pack axe, pack spade, pack 2 hammers, pack 4 food, pack 3 planks"])
+  expect game.reply("schedule timber, land").contains("no way to win")
+  expect game.reply(each("", "schedule timber, ") + "land, follow").contains("Made 2 timber.")
 }
