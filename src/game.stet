@@ -31,6 +31,14 @@ pub type Game {
   schedule: Schedule? = none,
   rows_followed: Size = 0,
 }
+  // A schedule is only kept while the colony is the one that it was made for.
+  claim if @schedule is some(schedule) {
+    match @phase {
+      :packing(hold) => schedule.colonies[0] == hold.land()
+      :settling(turn) => schedule.colonies[0] == turn.colony
+      :over => false
+    }
+  }
 
 // A command that couldn't be carried out.
 type Rebuff { reason: Text }
@@ -88,6 +96,7 @@ fn Game.obey(edit self, edit page: Page, command: Command) {
     :recipes => briefing.recipe_table(edit page, @colony().stock.planet.recipes())
     :quit => {
       page.say("You lay down the crown.")
+      @schedule = none
       @phase = :over
     }
     :aboard(order) => @obey_aboard(edit page, order)
@@ -100,6 +109,10 @@ fn Game.obey(edit self, edit page: Page, command: Command) {
 }
 
 fn Game.offer_schedule(edit self, edit page: Page, goal: Goal) {
+  // Asking changes nothing but the schedule: not the colony, and not a warning.
+  claim identical(@phase, old @phase) and @is_warned == old @is_warned
+  claim if fails { identical(self, old self) }
+
   colony = @colony()
   if goal is :item(item) and Reach(colony.stock).is_lost(item) {
     counsel.plan(edit page, colony, item)
@@ -113,6 +126,8 @@ fn Game.offer_schedule(edit self, edit page: Page, goal: Goal) {
 }
 
 fn Game.follow(edit self, edit page: Page, rows: Times) {
+  claim succeeds == (old @phase is :settling(_) and old @schedule is not none)
+
   if @phase is not :settling(_) { fail Rebuff { reason: land_first } }
   if @schedule is none {
     fail Rebuff { reason: "There's no schedule to follow. Try 'schedule forge'." }
@@ -125,16 +140,32 @@ fn Game.follow(edit self, edit page: Page, rows: Times) {
 }
 
 fn Game.follow_row(edit self, edit page: Page) {
+  proved require @phase is not :packing(_)
+
   @rows_followed += 1
   while @schedule.take() is some(schedule) {
     order = schedule.orders[0]
-    @obey_ashore(edit page, match order {
-      :job(recipe) => :work(recipe, 1)
-      :end => :end
-    })
-
+    @obey_first(edit page, schedule)
     @schedule = schedule.rest()
     if order is :end { break }
+  }
+}
+
+// Gives a schedule's first order, just as if it had been typed.
+fn Game.obey_first(edit self, edit page: Page, schedule: Schedule) {
+  proved require @phase is :settling(turn) and turn.colony == schedule.colonies[0]
+
+  // It isn't refused or warned of, and it does just what it did in the rehearsal.
+  claim succeeds
+  claim match @phase {
+    :packing(_) => false
+    :settling(turn) => turn.colony == schedule.colonies[1] and turn.colony.fate() is none
+    :over => schedule.goal is :victory and schedule.orders.size == 1
+  }
+
+  match schedule.orders[0] {
+    :job(recipe) => @obey_ashore(edit page, :work(recipe, 1))
+    :end => @obey_ashore(edit page, :end)
   }
 }
 
@@ -237,6 +268,7 @@ fn Game.obey_ashore(edit self, edit page: Page, order: ColonyOrder) {
 
 fn Game.finish(edit self, edit page: Page, fate: Fate) {
   proved require @phase is :settling(turn) and has_earned(turn.colony, fate)
+  proved require @schedule is none
 
   colony = @colony()
   match fate {

@@ -33,10 +33,43 @@ pub type Schedule {
   pub readonly orders: List<Order>,
   pub readonly colonies: List<Colony>,
 }
+  claim @orders.size >= 1 and @colonies.size == @orders.size + 1
+  // Each order is carried out, with nothing to warn of.
+  claim every at, order in @orders { carry_out(@colonies[at], order) == @colonies[at + 1] }
+  claim every at, order in @orders {
+    if order is :end { setback(@colonies[at], @colonies[at + 1]) is none }
+  }
+
+  // Nothing ends the game, except the last order of a schedule that's headed victory.
+  claim every at in 1..@orders.size { @colonies[at].fate() is none }
+  claim match @goal {
+    :victory => @colonies[@orders.size].fate() is some(:renewed(_))
+    :item(_) => @colonies[@orders.size].fate() is none
+  }
 
 // Takes orders until they win or complete the goal, and leaves the rest. Returns none if they run
 // out first, or if one of them would be refused or warned of.
 pub fn Schedule.rehearse(start: Colony, goal: Goal, orders: [Order]) -> Schedule? {
+  claim if result is some(schedule) { schedule.colonies[0] == start }
+
+  // One that doesn't win makes what was asked for, and sees out its season, and autumn's winter.
+  claim if result is some(schedule) and schedule.goal is :item(item) {
+    goal == :item(item)
+      and any order in schedule.orders { order is :job(recipe) and recipe.item() == item }
+      and schedule.orders.last() == :end
+      and schedule.colonies[schedule.orders.size].age % 4 != 3
+  }
+
+  // Nor does it leave a new doubt.
+  claim if result is some(schedule) and schedule.goal is :item(_) {
+    every model in essentials {
+      if judge(start.stock, :tool(model)) returns before
+          and judge(schedule.colonies[schedule.orders.size].stock, :tool(model)) returns after {
+        before is :in_doubt or after is not :in_doubt
+      }
+    }
+  }
+
   var colonies: List<Colony> = [start]
   for at, order in orders {
     before = colonies[at]
@@ -59,13 +92,18 @@ pub fn Schedule.rehearse(start: Colony, goal: Goal, orders: [Order]) -> Schedule
 }
 
 // Returns what's left after the first order, if anything is.
-pub fn Schedule.rest(self) -> Schedule? {
+pub fn Schedule.rest(take self) -> Schedule? {
   if @orders.size == 1 { return none }
-  Schedule { goal: @goal, orders: @orders[1..], colonies: @colonies[1..] }
+  _ = @orders.remove(0)
+  _ = @colonies.remove(0)
+  self
 }
 
 // Returns none if the order would be refused, or if someone would die.
-pub fn carry_out(take colony: Colony, order: Order) -> Colony? {
+pub fn carry_out(before: Colony, order: Order) -> Colony? {
+  claim if result is some(after) { after.settlers >= before.settlers }
+
+  var colony = copy before
   match order {
     :job(recipe) => _ = colony.work(recipe) catch _ { return none }
     :end => {
