@@ -62,6 +62,9 @@ pub fn Draft.play(edit self, max_effort: Int) -> Bool {
   false
 }
 
+// A finished draft stops at a job only if that job wins.
+pub fn Draft.is_victory(self) -> Bool { @orders.last() != :end }
+
 fn Draft.give(edit self, order: Order) {
   @colony = carry_out(@colony, order) else panic("each order has been prepared for")
   @orders.push(order)

@@ -78,7 +78,8 @@ fn Search.new(colony: Colony, goal: Goal) -> Search {
   }
 }
 
-// Returns the drafts that reach the goal, beginning with the shortest.
+// Returns the drafts that reach the goal, beginning with the shortest. Those that win come last,
+// since a player who asks for an item may want the win to be their own.
 fn Search.draft_batch(edit self, batch: Size) -> List<Draft> {
   var finished = List<Draft>()
   for seed in batch * batch_size..(batch + 1) * batch_size {
@@ -89,7 +90,7 @@ fn Search.draft_batch(edit self, batch: Size) -> List<Draft> {
     if @effort_left <= 0 { break }
   }
 
-  finished.sorted_by(draft => (draft.colony.age, draft.orders.size))
+  finished.sorted_by(draft => (draft.is_victory(), draft.colony.age, draft.orders.size))
 }
 
 fn Search.first_safe(edit self, drafts: [Draft]) -> Schedule? {
@@ -97,8 +98,7 @@ fn Search.first_safe(edit self, drafts: [Draft]) -> Schedule? {
     if not @tried.add(draft.orders) { continue }
 
     // Most unsafe drafts leave a new doubt, which is far quicker to find than by rehearsing them.
-    has_won = draft.orders.last() != :end
-    if has_won or @to_keep.all(model => has_chain(draft.colony, model)) {
+    if draft.is_victory() or @to_keep.all(model => has_chain(draft.colony, model)) {
       if Schedule.rehearse(@colony, @goal, draft.orders) is some(schedule) { return schedule }
       @effort_left -= (draft.colony.age - @colony.age) * essentials.size * search_effort
     }

@@ -47,6 +47,10 @@ test "it finds a win that comes just before a famine" {
   expect found(almost_renewed(:winter, 0, 1), :victory) is none
 }
 
+test "it doesn't go out of its way to win when it's asked for an item" {
+  expect find(almost_renewed(:spring, 0, 6), timber)?.goal == timber
+}
+
 test "a lone settler can win, however long it takes" {
   colony = Colony(Hold.suggested(gentle).land().stock, 1)
   schedule = find(colony, :victory) else panic("there's a way")
