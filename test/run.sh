@@ -41,5 +41,21 @@ grep -q '^DEFEAT after 4 seasons. No new forge' lost
 [ "$(grep -c '^Nobody knows what that means' odd)" = 2 ]
 [ "$(tail -n 1 odd)" = '[Year 1, spring: 0 workers free]' ]
 
+# On the hardest planet, a schedule wins when it's typed back just as it was printed, or followed.
+echo 'suggest, schedule victory' | timeout 2 "$PROGRAM" --seed 603 > shown
+seasons=$(grep -c '^Year' shown)
+{
+  echo 'suggest, land'
+  sed -e '1,/^victory:/d' -e '$d' -e 's/^Year [^:]*://' shown
+} | "$PROGRAM" --seed 603 > typed
+grep -q "^VICTORY in season $seasons," typed
+echo 'suggest, schedule victory, land, follow 20' | timeout 2 "$PROGRAM" --seed 603 > followed
+[ "$(tail -n 1 followed)" = "The adviser gave orders in $seasons of $seasons seasons." ]
+
+# With only four settlers there, she searches as hard as she can, and still gives up in time.
+echo 'pack axe, pack spade, pack hammer, pack saw, schedule victory' |
+  timeout 2 "$PROGRAM" --seed 603 > missed
+grep -q '^The adviser finds no safe schedule for that.' missed
+
 # Everything fits an 80-column terminal.
-[ -z "$(awk 'length > 80' won lost odd)" ]
+[ -z "$(awk 'length > 80' won lost odd shown followed)" ]
