@@ -52,7 +52,8 @@ None.
 - No job or `end` in a schedule has anything to warn of. A landing can still warn.
 - An item's schedule stops after the `end` of the season that first makes one, or after winter's if
   that's autumn. It leaves no essential lost, and none in doubt that had a chain when I asked.
-- A schedule that wins by then stops at the winning order, and is headed `victory`.
+- A schedule that wins by then stops at the winning order, and is headed `victory`. Where she has a
+  choice, she prefers one that just makes the item.
 - If `plan`'s chain meets those rules, with its jobs in order and each as early as possible, that's
   the schedule. The same colony always gets the same one, in whatever order it was packed.
 - `schedule` gives `plan`'s reply for a lost item. When an essential is lost, she finds no safe
