@@ -52,9 +52,10 @@ grep -q "^VICTORY in season $seasons," typed
 echo 'suggest, schedule victory, land, follow 20' | timeout 2 "$PROGRAM" --seed 603 > followed
 [ "$(tail -n 1 followed)" = "The adviser gave orders in $seasons of $seasons seasons." ]
 
-# With only four settlers there, she searches as hard as she can, and still gives up in time.
+# Here the bricks and bellows for a furnace and a forge take all of one saw, and leave none for the
+# roofs. She searches as hard as she can, and still gives up in time.
 echo 'pack axe, pack spade, pack hammer, pack saw, schedule victory' |
-  timeout 2 "$PROGRAM" --seed 603 > missed
+  timeout 2 "$PROGRAM" --seed 14 > missed
 grep -q '^The adviser finds no safe schedule for that.' missed
 
 # Everything fits an 80-column terminal.
