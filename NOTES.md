@@ -12,6 +12,7 @@ None.
    runs, starting from the tools and resources that the colony has.
 5. I win only when every essential can be replaced.
 6. I'm never told that something is lost for good while some chain of recipes could still make it.
+   That includes a chain with melting in it, though the adviser wouldn't show it.
 7. Every planet can be won, and the same seed always gives the same planet.
 8. I'm never defeated without having been warned: at the landing, by the job that did it, or by `end`.
 9. What `end` warns of is just what happens if I type it again, and it never asks when nothing is at
@@ -20,10 +21,16 @@ None.
     dies, and I get what its heading names.
 11. Asking for a schedule changes nothing in the colony, and neither sets nor clears a warning.
 12. `follow` never carries out a schedule that was made for a colony other than the one I have now.
+13. Melting takes exactly one iron tool, 1 fuel and 1 wear from a hearth, and gives exactly 1 iron.
+14. No chain or schedule that I'm shown has melting in it, even the chain that wins.
 
 ## Other rules
 - Workers choose their own tools: the ship's last, and otherwise the crudest that will do, and then
   the most worn. One tool has to take all of a job's wear, and finishes the job that breaks it.
+- What only melting could make is "in doubt", and not "lost". So it brings no defeat, and the job
+  that leaves it so doesn't warn or stop its line.
+- The adviser names a melting job only to say why a breakage would lose something that only melting
+  could make.
 - Each settler does one job a season, and what it makes can be used at once.
 - Each settler eats 2 food a season, and takes a plank at the end of each winter. Half of those who
   go without die, rounded up. A winter that kills nobody adds a settler, if there are at least two.
@@ -52,6 +59,7 @@ None.
 - No job or `end` in a schedule has anything to warn of. A landing can still warn.
 - An item's schedule stops after the `end` of the season that first makes one, or after winter's if
   that's autumn. It leaves no essential lost, and none in doubt that had a chain when I asked.
+  Nor does it leave one that only melting could make, unless that was so when I asked.
 - A schedule that wins by then stops at the winning order, and is headed `victory`. Where she has a
   choice, she prefers one that just makes the item.
 - If `plan`'s chain meets those rules, with its jobs in order and each as early as possible, that's
