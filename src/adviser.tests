@@ -21,6 +21,19 @@ test "what can't be shown either way is in doubt, and not lost" {
   expect judge(stock_of(harsh, [made(:stone_axe)]), :material(:bellows)) is :lost
 }
 
+test "what only melting could make is in doubt, until there's nothing to melt" {
+  stock = stock_of(harsh, [shipped(:iron_saw, 1), made(:furnace)], [(1, :fuel)])
+  expect Chain.rehearse(stock, [:melt_saw])?.makes(:material(:iron)) == true
+  expect judge(stock, :material(:iron)) is :in_doubt
+  expect judge(stock.without_tool(0), :material(:iron)) is :lost
+}
+
+test "she smelts her iron, though melting would take one job" {
+  stock = stock_of(gentle, essentials.map(model => made(model)), [(2, :fuel)])
+  :within_reach(chain) = judge(stock, :material(:iron)) else panic("there's a way")
+  expect chain.steps.map(step => step.recipe) == [:rake_bog, :rake_bog, :smelt_iron]
+}
+
 test "a renewal needs every essential in hand" {
   tools = essentials.map(model => made(model))
   expect renewal(stock_of(gentle, tools)) is not none
@@ -67,9 +80,9 @@ fn Score.add(edit self, stock: Stock, goals: [Item], is_found: Bool) {
   }
 }
 
-// Asks the planner again after each job that could come first.
+// Asks the planner again after each job that could come first in one of her chains.
 fn look_ahead(stock: Stock, goals: [Item]) -> List<Recipe>? {
-  for first in Recipe.all {
+  for first in Recipe.all.filter(recipe => not recipe.is_melting()) {
     var after = copy stock
     _ = after.run(first) catch _ { continue }
     if planner.propose(Reach(after), goals) is some(rest) { return [first] + rest }

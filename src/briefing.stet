@@ -58,7 +58,8 @@ pub fn recipe_table(edit page: Page, recipes: [Recipe]) {
       :tool(model) => "{model.kind}{stars(model.quality)} {model.life}"
     }
 
-    inputs = recipe.inputs.map(input => counted(input.count, input.material))
+    var inputs = recipe.inputs.map(input => counted(input.count, input.material))
+    if recipe.melts is some(model) { inputs.insert(0, model.title()) }
     tools = recipe.needs.map(need => "{graded(need)} {need.wear}")
     rows.push([recipe.title(), makes, inputs.join(", "), tools.join(" ")])
   }

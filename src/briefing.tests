@@ -49,11 +49,13 @@ test "a job uses up just what its row says, and leaves just what its row promise
     expect rows.map(row => row[0]) == planet.recipes().map(recipe => recipe.title())
     for row in rows {
       :ashore(:work(recipe, 1)) = commands.parse(row[0]) else panic("that isn't a job")
-      inputs = row[2].split(',').filter(part => not part.is_blank())
-      var stock = stock_of(planet, read_tools(row[3]), inputs.map(part => read_goods(part.trim())))
+      inputs = row[2].split_text(", ").filter(part => not part.is_blank())
+      scrap = inputs.filter_map(part => worn(try Model.from_name(part.replace(" ", "_")), 5))
+      goods = inputs[scrap.size..].map(part => read_goods(part))
+      var stock = stock_of(planet, read_tools(row[3]) + scrap, goods)
 
       // The stars don't ask for more than the job does.
-      for at, tool in stock.tools {
+      for at, tool in read_tools(row[3]) {
         cruder = Model.all.last_where(
           model => model.kind == tool.model.kind and model.quality < tool.model.quality
         ) else continue

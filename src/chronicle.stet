@@ -48,7 +48,14 @@ pub fn job(edit page: Page, recipe: Recipe, used: [Use]) {
 
   var sentences: List<Text> = ["Made {made}."]
   for use in used {
-    outcome = if use.is_breakage() { "BREAKS!" } else { "has {use.tool.left - use.wear} left." }
+    outcome = if recipe.melts == use.tool.model {
+      "is melted down."
+    } else if use.is_breakage() {
+      "BREAKS!"
+    } else {
+      "has {use.tool.left - use.wear} left."
+    }
+
     sentences.push("The {tool_name(use.tool)} {outcome}")
   }
 
@@ -69,6 +76,7 @@ pub fn refusal_text(stock: Stock, recipe: Recipe, refusal: Refusal) -> Text {
 fn lack_text(stock: Stock, lack: Lack) -> Text {
   match lack {
     :site(resource) => "a planet with {resource.name.replace("_", " ")}"
+    :scrap(model) => "an {model.title()}"
     :material(input) =>
       "{counted(input.count, input.material)} (you have {stock.amount(input.material)})"
     :tool(need) => "one {graded(need)} with {need.wear} wear left"

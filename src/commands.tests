@@ -30,6 +30,12 @@ expect parse("schedule") fails :unknown_goal
 expect parse("follow") == :follow(1) and parse("follow 3") == :follow(3)
 expect parse("follow 0") fails :bad_number
 expect parse("follow forge") fails :unknown_command
+expect parse("melt saw x2") == :ashore(:work(:melt_saw, 2))
+
+expect parse(
+  "melt" + each("", " forge", " hearth", " stone axe", " iron axe")
+) fails :unknown_command
+
 expect parse("dance") fails :unknown_command
 
 test "no text makes it panic" (text: Text) {

@@ -61,6 +61,7 @@ pub fn why_lost(edit page: Page, reach: Reach, item: Item, leads: [Recipe] = [])
   links = reach.trace(item, leads).map(obstacle => {
     missing = match obstacle.lack {
       :site(resource) => resource.description
+      :scrap(model) => "an {model.title()}"
       :material(input) => counted(input.count, input.material)
       :tool(need) => graded(need)
     }

@@ -66,17 +66,18 @@ test "a breakage's explanation leads to the broken tool, by jobs that the breaka
       if risk.lost.is_empty() { continue }
 
       links = read_links(paragraphs[at + 1])
-      end = links.find_where(
-        ((job, missing)) => job.needs.any(
-          need => graded(need) == missing and risk.tool.serves(need)
-        )
-      )
+      end = links.find_where(((job, missing)) => is_supplied_by(risk.tool, job, missing))
       expect end is some(last)
         and links[..=last].all(
           ((job, _)) => Reach(stock).open.has(job) and not risk.afterward.open.has(job)
         )
     }
   }
+}
+
+fn is_supplied_by(tool: Tool, job: Recipe, missing: Str) -> Bool {
+  job.needs.any(need => graded(need) == missing and tool.serves(need))
+    or (job.melts == tool.model and missing == "an {tool.model.title()}")
 }
 
 // Reads each "'job' needs something" that follows a paragraph's "Why:".

@@ -1,5 +1,6 @@
 // A slow search for chains, to measure the planner against. The planner works back from its goals.
-// This works forward, and tries every job on each stock that it comes to, the richest first.
+// This works forward, and tries every job but melting on each stock that it comes to, the richest
+// first.
 import ./goods { Item, Model, items }
 import ./reach { Reach }
 import ./recipes { Recipe }
@@ -14,7 +15,7 @@ type Trail { stock: Stock, jobs: List<Recipe> = [] }
 type Lead { trail: Trail, wealth: List<Size>, promise: Int }
 
 pub fn explore(start: Stock, goals: [Item]) -> List<Recipe>? {
-  book = start.planet.recipes()
+  book = start.planet.recipes().filter(recipe => not recipe.is_melting())
   chores = Reach(stock_of(start.planet, [made(:stone_axe)])).open
   var waiting = Heap<Lead>(), seen = List<List<Size>>()
   waiting.push(Lead(Trail { stock: start }, goals), is_better)

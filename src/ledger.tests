@@ -48,6 +48,12 @@ pub fn Ledger.work(edit self, recipe: Recipe) -> Text? {
     wear += " The {name(tool)} " + if left > 0 { "has {left} left." } else { "BREAKS!" }
   }
 
+  if recipe.title().strip_prefix("melt ") is some(kind) {
+    next.tools.sort_by(tool => (tool.left, not tool.is_from_ship))
+    tool = next.tools.remove(try next.tools.find_where(one => one.model.title() == "iron {kind}"))
+    wear += " The {name(tool)} is melted down."
+  }
+
   self = next
   match recipe.product {
     :goods(count, material) => {

@@ -13,7 +13,7 @@ type Thrift = Int where 0 <= it <= 2
 
 // Thrift makes for longer chains, so it's a last resort.
 pub fn propose(reach: Reach, goals: [Item]) -> List<Recipe>? {
-  if goals.any(goal => reach.is_lost(goal)) { return none }
+  if goals.any(goal => reach.is_lost_without_melting(goal)) { return none }
 
   search(reach, goals, 0) else search(reach, goals, 1) else search(reach, goals, 2)
 }
@@ -21,7 +21,7 @@ pub fn propose(reach: Reach, goals: [Item]) -> List<Recipe>? {
 // An attempt makes each tool only when it's needed, which may be too late. So when one fails, later
 // ones begin by making spares.
 fn search(reach: Reach, goals: [Item], thrift: Thrift) -> List<Recipe>? {
-  book = Recipe.all.filter(recipe => reach.open.has(recipe))
+  book = reach.book()
   var waiting = Deque<List<Recipe>>()
   waiting.push_back([])
   for _ in 0..max_attempts {

@@ -1,13 +1,17 @@
 // What is lost for good. This errs on the side of hope: it supposes that tools never wear and that
 // materials are never used up. So whatever is out of reach here is out of reach of every chain.
 import ./chain { Chain }
-import ./goods { Item, Material }
+import ./goods { Item, Material, Model }
 import ./recipes { Amount, Need, Recipe }
 import ./stock { Lack, Stock, Use, is_job, is_kept }
 
 // `open` holds every recipe that some chain from `stock` might run, each after those that first
-// supply it.
-pub type Reach { pub readonly stock: Stock, pub readonly open: List<Recipe> }
+// supply it. It begins with those in `advisable`, which might run without any tool being melted.
+pub type Reach {
+  pub readonly stock: Stock,
+  pub readonly open: List<Recipe>,
+  advisable: List<Recipe>,
+}
   claim every recipe: Recipe {
     if might_run(@stock, @open, recipe) { @open.has(recipe) }
   }
@@ -15,10 +19,16 @@ pub type Reach { pub readonly stock: Stock, pub readonly open: List<Recipe> }
 pub fn Reach.new(stock: Stock) -> Reach {
   claim result.stock == stock
 
-  var open = List<Recipe>()
+  advisable = open_up(stock, [], all_but_melting)
+  Reach { stock, open: open_up(stock, advisable, Recipe.all), advisable }
+}
+
+const all_but_melting = Recipe.all.filter(recipe => not recipe.is_melting())
+
+fn open_up(stock: Stock, take open: List<Recipe>, recipes: [Recipe]) -> List<Recipe> {
   loop {
-    opened = Recipe.all.filter(recipe => not open.has(recipe) and might_run(stock, open, recipe))
-    if opened.is_empty() { return Reach { stock, open } }
+    opened = recipes.filter(recipe => not open.has(recipe) and might_run(stock, open, recipe))
+    if opened.is_empty() { return open }
     open.extend(opened)
   }
 }
@@ -27,6 +37,7 @@ fn might_run(stock: Stock, open: [Recipe], recipe: Recipe) -> Bool {
   stock.planet.allows(recipe)
     and recipe.inputs.all(input => might_get(stock, open, input))
     and recipe.needs.all(need => might_meet(stock, open, need))
+    and (recipe.melts is not some(model) or might_have(stock, open, model))
 }
 
 fn might_get(stock: Stock, open: [Recipe], input: Amount) -> Bool {
@@ -37,7 +48,19 @@ fn might_meet(stock: Stock, open: [Recipe], need: Need) -> Bool {
   stock.tools.any(tool => tool.serves(need)) or open.any(maker => maker.equips(need))
 }
 
-// Whether the colony can never make any more of this.
+fn might_have(stock: Stock, open: [Recipe], model: Model) -> Bool {
+  stock.has(:tool(model)) or open.any(maker => maker.item() == :tool(model))
+}
+
+// The recipes that the adviser plans with, in the book's order. Giving up a tool is the player's
+// choice, so she leaves out melting, and all that only melting would lead to.
+pub fn Reach.book(self) -> List<Recipe> { Recipe.all.filter(recipe => @advisable.has(recipe)) }
+
+pub fn Reach.is_lost_without_melting(self, item: Item) -> Bool {
+  not @advisable.any(recipe => recipe.item() == item)
+}
+
+// Whether the colony can never make any more of this, even by melting its tools.
 pub fn Reach.is_lost(self, item: Item) -> Bool {
   claim if result { no_chain_makes(@stock, item) }
 

@@ -19,7 +19,8 @@ fn hearth(quality: Quality, wear: Wear) -> Need { Need { kind: :hearth, quality,
 
 // The loop that the colony has to close: planks take a saw, a saw takes metal, metal takes bellows,
 // and bellows take planks. There is no stone saw, and no recipe for bare hands.
-pub table Recipe | product: Product      | inputs: [Amount]                  | needs: [Need]               | site: Resource? = none {
+pub table Recipe | product: Product | inputs: [Amount] | needs: [Need] | site: Resource? = none
+    | melts: Model? = none {
   till           | :goods(7, :food)      | []                                | [spade(1, 1)]
   plough         | :goods(14, :food)     | []                                | [spade(2, 2)]
   chop           | :goods(2, :timber)    | []                                | [axe(1, 1)]
@@ -49,6 +50,11 @@ pub table Recipe | product: Product      | inputs: [Amount]                  | n
   mine_hematite  | :goods(3, :ore)       | []                                | [spade(2, 1), hammer(2, 1)] | :hematite
   sluice_sand    | :goods(3, :ore)       | [of(1, :planks)]                  | [spade(1, 1)]               | :black_sand
   smelt_iron     | :goods(1, :iron)      | [of(2, :ore), of(2, :fuel)]       | [hearth(2, 2), hammer(2, 1)]
+
+  melt_axe       | :goods(1, :iron)      | [of(1, :fuel)]                    | [hearth(2, 1)]              | none | :iron_axe
+  melt_spade     | :goods(1, :iron)      | [of(1, :fuel)]                    | [hearth(2, 1)]              | none | :iron_spade
+  melt_hammer    | :goods(1, :iron)      | [of(1, :fuel)]                    | [hearth(2, 1)]              | none | :iron_hammer
+  melt_saw       | :goods(1, :iron)      | [of(1, :fuel)]                    | [hearth(2, 1)]              | none | :iron_saw
 
   stone_axe      | :tool(:stone_axe)     | [of(1, :stone)]                   | [hammer(1, 1)]
   wooden_spade   | :tool(:wooden_spade)  | [of(1, :timber)]                  | [axe(1, 1)]
@@ -92,6 +98,8 @@ pub fn Recipe.item(self) -> Item {
 }
 
 pub fn Recipe.gives(self, material: Material) -> Bool { @item() == :material(material) }
+
+pub fn Recipe.is_melting(self) -> Bool { @melts is not none }
 
 // Whether this makes a tool that's good enough for the need.
 pub fn Recipe.equips(self, need: Need) -> Bool {

@@ -67,11 +67,10 @@ type Search {
 }
 
 fn Search.new(colony: Colony, goal: Goal) -> Search {
-  reach = Reach(colony.stock)
   Search {
     colony,
     goal,
-    book: Recipe.all.filter(recipe => reach.open.has(recipe)),
+    book: Reach(colony.stock).book(),
     to_keep: essentials.filter(model => has_chain(colony, model)),
     // Every job looks through all the tools, so a hoard of them makes each unit of effort slower.
     effort_left: max_effort / (1 + colony.stock.tools.size / 50),

@@ -11,17 +11,18 @@ pub fn Tool.serves(self, need: Need) -> Bool {
   @model.kind == need.kind and @model.quality >= need.quality and @left >= need.wear
 }
 
-// One tool's part in a job. `tool` is how it was before.
+// One tool's part in a job. `tool` is how it was before. One that's melted gives all of its wear.
 pub data Use { tool: Tool, wear: Wear }
 
 pub fn Use.is_breakage(self) -> Bool { @wear == @tool.left }
 
 // Something that a job needs and the colony doesn't have.
-pub type Lack = site(Resource) | material(Amount) | tool(Need)
+pub type Lack = site(Resource) | scrap(Model) | material(Amount) | tool(Need)
 
 pub fn Lack.is_met_by(self, maker: Recipe) -> Bool {
   match self {
     :site(_) => false
+    :scrap(model) => maker.item() == :tool(model)
     :material(input) => maker.gives(input.material)
     :tool(need) => maker.equips(need)
   }
@@ -66,12 +67,14 @@ pub fn Stock.remove(edit self, count: Size, material: Material) {
   @amounts[Int(material)] -= count
 }
 
-// Returns all that stands in the way of a job: its site, then its materials, then its tools.
+// Returns all that stands in the way of a job: its site, what it melts, its materials, and then its
+// tools.
 pub fn Stock.lacks(self, recipe: Recipe) -> List<Lack> {
   claim result.is_empty() == is_equipped(self, recipe)
 
   var lacks = List<Lack>()
   if recipe.site is some(site) and not @planet.allows(recipe) { lacks.push(:site(site)) }
+  if recipe.melts is some(model) and not @has(:tool(model)) { lacks.push(:scrap(model)) }
   for input in recipe.inputs {
     if @amount(input.material) < input.count { lacks.push(:material(input)) }
   }
@@ -85,7 +88,7 @@ pub fn Stock.lacks(self, recipe: Recipe) -> List<Lack> {
 
 pub data Unequipped { lacks: List<Lack> }
 
-// Does one job, and returns the tools that it used.
+// Does one job, and returns the tools that it used, with any that it melted last.
 pub fn Stock.run(edit self, recipe: Recipe) -> List<Use> {
   // A job runs if, and only if, it has its site, its materials and its tools.
   claim succeeds == is_equipped(old self, recipe)
@@ -137,6 +140,8 @@ pub fn Stock.run(edit self, recipe: Recipe) -> List<Use> {
 
     used.push(wear_down(edit @tools, need))
   }
+
+  if recipe.melts is some(model) { used.push(melt_down(edit @tools, model)) }
 
   match recipe.product {
     :goods(count, material) => @add(count, material)
@@ -198,6 +203,14 @@ fn wear_down(edit tools: List<Tool>, need: Need) -> Use {
   tool = tools[at]
   if tool.left == need.wear { _ = tools.remove(at) } else { tools[at].left -= need.wear }
   Use { tool, wear: need.wear }
+}
+
+// Takes the one with the least wear left, and the ship's in a tie.
+fn melt_down(edit tools: List<Tool>, model: Model) -> Use {
+  at = tools.find_min_by(tool => (tool.model != model, tool.left, not tool.is_from_ship))
+    else panic("there's a tool to melt")
+  tool = tools.remove(at)
+  Use { tool, wear: tool.left }
 }
 
 pub spec fn is_fit(tool: Tool, need: Need) -> Bool {

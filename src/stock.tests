@@ -35,6 +35,22 @@ test "workers take the crudest and most worn tool, and the ship's last" {
   expect stock.run(:fell)[0].tool == made(:iron_axe)
 }
 
+test "melting takes the iron tool with the least wear left, and the ship's in a tie" {
+  axes = [
+    samples.worn(:iron_axe, 2),
+    shipped(:iron_axe, 3),
+    samples.worn(:iron_axe, 3),
+    shipped(:iron_axe, 4),
+  ]
+  others = [samples.worn(:stone_axe, 1), samples.worn(:copper_axe, 1), shipped(:iron_saw, 1)]
+  rack = others[..] + each(axes[..], axes.reversed()[..]) + [samples.worn(:furnace, 5)]
+  var stock = stock_of(gentle, rack, [(5, :fuel)])
+  for axe in axes { expect stock.run(:melt_axe).last()?.tool == axe }
+  expect stock.run(:melt_axe) fails Unequipped { lacks: [:scrap(:iron_axe)] }
+  expect stock
+    == stock_of(gentle, others[..] + [samples.worn(:furnace, 1)], [(1, :fuel), (4, :iron)])
+}
+
 test "the tools that a job reports are the only ones that change" (sample: Sample) {
   for recipe in Recipe.all {
     var stock = sample.stock()
