@@ -7,7 +7,6 @@ import ./planner { is_crudest_for }
 import ./reach { Reach }
 import ./recipes { Need, Recipe }
 import ./schedule { Goal, Order, carry_out, is_complete }
-import ./stock { Stock }
 import ./tactics { Care, Tactics }
 
 // Effort stands in for time, so that every machine gives the same answer. Its unit is one look at a
@@ -55,7 +54,7 @@ pub fn Draft.play(edit self, max_effort: Int) -> Bool {
 
     @give(:end)
     @effort += reach_effort
-    if has_lost_essential(@colony.stock) { return false }
+    if @has_lost_essential() { return false }
     if is_complete(@goal, @orders, @colony) { return true }
   }
 
@@ -88,15 +87,20 @@ fn Draft.is_stuck(self) -> Bool {
 fn Draft.has_won(edit self) -> Bool {
   if not essentials.all(model => @colony.stock.has(:tool(model))) { return false }
   @effort += reach_effort
-  if has_lost_essential(@colony.stock.without_ship_tools()) { return false }
+  home = Reach(@colony.stock.without_ship_tools())
+  if essentials.any(model => home.is_lost_without_melting(:tool(model))) { return false }
 
   @effort += search_effort
   renewal(@colony.stock) is not none
 }
 
-fn has_lost_essential(stock: Stock) -> Bool {
-  reach = Reach(stock)
-  essentials.any(model => reach.is_lost(:tool(model)))
+// Melting only counts for an essential that had no other hope when the draft began.
+fn Draft.has_lost_essential(self) -> Bool {
+  reach = Reach(@colony.stock)
+  essentials.any(model => {
+    item = Item.tool(model)
+    reach.is_lost_without_melting(item) and (reach.is_lost(item) or not @makers(item).is_empty())
+  })
 }
 
 fn Draft.project_job(edit self) -> Recipe? {

@@ -12,6 +12,9 @@ pub const gentle = Planet {
 // This one has no copper, and nearly everything on it takes a saw.
 pub const harsh = Planet { resources: [:soapstone, :coal_seam, :waterfall, :black_sand] }
 
+// This one has no copper either, so it takes an iron spade to get any ore.
+pub const hilly = Planet { resources: [:soapstone, :peat_moor, :herds, :hematite] }
+
 pub fn made(model: Model) -> Tool { Tool { model, left: model.life } }
 pub fn worn(model: Model, left: Wear) -> Tool { Tool { model, left } }
 pub fn shipped(model: Model, left: Wear) -> Tool { Tool { model, left, is_from_ship: true } }

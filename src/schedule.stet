@@ -3,6 +3,7 @@
 import ./adviser { judge }
 import ./colony { Colony, setback }
 import ./goods { Item, essentials }
+import ./reach { Reach }
 import ./recipes { Recipe }
 
 pub type Goal = item(Item) | victory
@@ -82,7 +83,7 @@ pub fn Schedule.rehearse(start: Colony, goal: Goal, orders: [Order]) -> Schedule
       some(:renewed(_)) => return Schedule { goal: :victory, orders: done, colonies }
       some(:stranded(_) | :perished) => return none
       none => if is_complete(goal, done, after) {
-        if has_new_doubt(start, after) { return none }
+        if has_new_doubt(start, after) or forces_melting(start, after) { return none }
         return Schedule { goal, orders: done, colonies }
       }
     }
@@ -124,5 +125,15 @@ fn has_new_doubt(before: Colony, after: Colony) -> Bool {
   essentials.any(model => {
     judge(after.stock, :tool(model)) is :in_doubt
       and judge(before.stock, :tool(model)) is not :in_doubt
+  })
+}
+
+// An essential that's in doubt may still have a chain. A schedule mustn't leave melting as its only
+// hope.
+fn forces_melting(before: Colony, after: Colony) -> Bool {
+  (earlier, later) = (Reach(before.stock), Reach(after.stock))
+  essentials.any(model => {
+    later.is_lost_without_melting(:tool(model))
+      and not earlier.is_lost_without_melting(:tool(model))
   })
 }

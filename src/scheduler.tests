@@ -2,7 +2,7 @@ import ./colony { Season }
 import ./goods { Material }
 import ./hold { Cargo, Hold }
 import ./planet { Planet }
-import ./samples { colony_in, gentle, made, shipped, stock_of }
+import ./samples { colony_in, gentle, hilly, lean_stock, made, shipped, stock_of }
 
 const timber = Goal.item(:material(:timber))
 const forge = Goal.item(:tool(:forge))
@@ -60,4 +60,30 @@ test "a lone settler can win, however long it takes" {
 test "it feeds a large colony that has a hoard of tools" {
   tools = List.filled(300, made(:stone_axe)) + List.filled(9, made(:iron_saw))
   expect found(colony_in(:autumn, stock_of(gentle, tools), 200), :victory) is not none
+}
+
+fn lean_winter(seed: Int, own: [Model], food: Size, settlers: Size) -> Colony {
+  var stock = lean_stock(seed, own)
+  stock.add(food - stock.amount(:food), :food)
+  colony_in(:winter, stock, settlers)
+}
+
+test "it doesn't leave melting as the only hope for an essential that was in doubt" {
+  // Cutting peat at once would break the only iron spade.
+  colony = lean_winter(853, essentials[..4], 30, 1)
+  expect colony.stock.planet == hilly and judge(colony.stock, :tool(:forge)) is :in_doubt
+  expect found(colony, :item(:material(:fuel))) == "wooden spade, end, cut peat, end"
+}
+
+test "it spends no effort on drafts that leave melting as the only hope" {
+  colony = lean_winter(2758, essentials[..1], 76, 2)
+  expect found(colony, :item(:tool(:iron_hammer)))
+    == "fell, saw planks, end, dig clay, fire bricks, furnace, end, sluice sand, smelt iron, iron hammer, end"
+}
+
+test "a colony that has to melt a tool gets schedules for just what it can do without melting" {
+  tools = [shipped(:iron_axe, 10), shipped(:iron_hammer, 14), shipped(:iron_saw, 8)]
+  colony = Colony(stock_of(hilly, tools), 3)
+  expect found(colony, timber)?.ends_with("wooden spade, till, end") == true
+  expect found(colony, each(Goal.item(:material(:iron)), forge, :victory)) is none
 }
