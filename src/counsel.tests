@@ -75,6 +75,26 @@ test "a breakage's explanation leads to the broken tool, by jobs that the breaka
   }
 }
 
+test "she names melting only to say why a breakage would lose what nothing else could make" {
+  set_time_limit(120s)
+  expect advice_text(stock_of(harsh, [shipped(:iron_saw, 1), made(:furnace)], [(1, :fuel)]))
+    .contains("(1 left) broke now, you could never make: iron Why: 'melt saw' needs an iron saw;")
+
+  for seed in 0..300 {
+    stock = lean_stock(seed)
+    for item in items {
+      expect not plan_text(stock, item).replace("smelt", "").contains("melt")
+    }
+
+    paragraphs = advice_text(stock).split_text(" If the ").map(paragraph => copy paragraph)
+    for at, risk in risks.find(stock) {
+      if paragraphs[at + 1].contains("'melt") {
+        expect Reach(stock).is_lost_without_melting(risk.lost[0])
+      }
+    }
+  }
+}
+
 fn is_supplied_by(tool: Tool, job: Recipe, missing: Str) -> Bool {
   job.needs.any(need => graded(need) == missing and tool.serves(need))
     or (job.melts == tool.model and missing == "an {tool.model.title()}")

@@ -5,7 +5,7 @@ import ./goods { Item, Material, items }
 import ./ledger { Ledger }
 import ./reader { printed_jobs, unwrapped }
 import ./samples {
-  colony_in, every_planet, gentle, harsh, lean_stock, made, shipped, stock_of, worn,
+  colony_in, every_planet, gentle, harsh, hilly, lean_stock, made, shipped, stock_of, worn,
 }
 import ./schedule { Order }
 import ./steward
@@ -619,6 +619,7 @@ test "what the player reads of jobs, undo and seasons agrees with a plain model"
   transcripts = List.filled_by(100, seed => audit_random_game(u64(seed)))
   events = [
     "BREAKS!",
+    "melted down",
     "taken back",
     "hunger and",
     "comes of age",
@@ -1201,4 +1202,44 @@ test "a hearth finishes the melting that breaks it" {
   var game = settled(Colony(stock, 1))
   expect game.reply("melt saw")
     .starts_with("Made 1 iron. The forge BREAKS! The iron saw is melted down.\n")
+}
+
+// The next job will break the only spade that could mine ore.
+fn last_spade() -> Game {
+  tools = [
+    shipped(:iron_spade, 1),
+    shipped(:iron_axe, 1),
+    made(:iron_axe),
+    made(:iron_hammer),
+    made(:iron_saw),
+    made(:forge),
+  ]
+  settled(Colony(stock_of(hilly, tools, [(20, :food)]), 3))
+}
+
+test "a colony that melting could save isn't told of a loss, and can win with a ship's iron" {
+  var game = last_spade()
+  expect game.reply("cut peat, end")
+    .starts_with("Made 2 fuel. The ship's spade BREAKS!\nThe settlers")
+  expect game.reply("plan spade").starts_with("iron spade: IN DOUBT")
+  expect game.reply("schedule spade").starts_with(none_found)
+
+  won = game.reply("melt axe, iron spade")
+  expect won.contains("The ship's axe is melted down.") and won.contains("VICTORY in season 2")
+  expect printed_jobs(won).has(:smelt_iron) and not printed_jobs(won).any(job => job.is_melting())
+}
+
+test "melting a tool that can't be spared warns, stops its line, and can be undone" {
+  var game = last_spade()
+  expect game.reply("cut peat, melt hammer, end").contains(
+    "is melted down.\nNow no new forge can ever be made! You can still 'undo'.\n{skipped}\n"
+  )
+  line = each("end", "undo, end")
+  expect game.reply(line).contains("DEFEAT") == (line == "end")
+}
+
+test "melting drops a schedule, unless it's refused" {
+  (earlier, is_dropped) = each(("water bellows, furnace", true), ("water bellows", false))
+  var game = melters("{earlier}, schedule timber, melt axe")
+  expect game.reply("follow").starts_with(no_schedule) == is_dropped
 }
