@@ -26,6 +26,10 @@ pub fn Reach.new(stock: Stock) -> Reach {
 const all_but_melting = Recipe.all.filter(recipe => not recipe.is_melting())
 
 fn open_up(stock: Stock, take open: List<Recipe>, recipes: [Recipe]) -> List<Recipe> {
+  claim every recipe in recipes {
+    if might_run(stock, result, recipe) { result.has(recipe) }
+  }
+
   loop {
     opened = recipes.filter(recipe => not open.has(recipe) and might_run(stock, open, recipe))
     if opened.is_empty() { return open }
@@ -75,7 +79,7 @@ pub fn Reach.is_lost(self, item: Item) -> Bool {
   not @open.any(recipe => recipe.item() == item)
 }
 
-// What it means to be lost for good. A chain can be of any length.
+// What it means to be lost for good. A chain can be of any length, and can melt tools.
 pub spec fn no_chain_makes(stock: Stock, item: Item) -> Bool {
   every chain: Chain {
     if chain.stocks[0] == stock { not chain.makes(item) }
@@ -143,6 +147,7 @@ proof fn job_stays_within(reach: Reach, before: Stock, recipe: Recipe, used: [Us
 
   // The same goes for each tool.
   prove every need in recipe.needs { might_meet(reach.stock, reach.open, need) }
+  prove if recipe.melts is some(model) { might_have(reach.stock, reach.open, model) }
 
   // So the claim on Reach makes this recipe open too.
   prove might_run(reach.stock, reach.open, recipe)

@@ -87,6 +87,17 @@ claim every recipe: Recipe {
   }
 }
 
+// Just these four jobs melt anything, and each melts the iron tool that it's named for.
+claim every recipe: Recipe {
+  match recipe {
+    :melt_axe => recipe.melts == :iron_axe
+    :melt_spade => recipe.melts == :iron_spade
+    :melt_hammer => recipe.melts == :iron_hammer
+    :melt_saw => recipe.melts == :iron_saw
+    else => recipe.melts is none
+  }
+}
+
 // This is what the player types to order the job.
 pub fn Recipe.title(self) -> Text { @name.replace("_", " ") }
 

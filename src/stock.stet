@@ -102,6 +102,13 @@ pub fn Stock.run(edit self, recipe: Recipe) -> List<Use> {
     every at, need in recipe.needs { is_first_choice(result[at].tool, need, old @tools) }
   }
 
+  claim if succeeds and recipe.melts is some(model) {
+    is_first_scrap(result[recipe.needs.size].tool, model, old @tools)
+  }
+
+  // Making tools and melting them is never a way to get more iron.
+  claim if recipe != :smelt_iron { iron_held(self) <= iron_held(old self) }
+
   // A new tool is at most one grade better than each of those that made it.
   claim if succeeds and recipe.product is :tool(model) {
     every use in result { model.quality <= use.tool.model.quality + 1 }
@@ -116,31 +123,7 @@ pub fn Stock.run(edit self, recipe: Recipe) -> List<Use> {
   if not lacks.is_empty() { fail Unequipped { lacks } }
 
   @consume(recipe)
-  var used = List<Use>()
-  for at, need in recipe.needs {
-    invariant every kind: Kind {
-      life(@tools, kind) == life(old @tools, kind) - worn(recipe.needs[..at], kind)
-    }
-
-    invariant every later in recipe.needs[at..] {
-      every tool in old @tools {
-        if is_fit(tool, later) { @tools.has(tool) }
-      }
-    }
-
-    invariant every tool: Tool {
-      copies(@tools, tool) == copies(old @tools, tool) + turnover(used, tool)
-    }
-
-    invariant every tool in @tools { is_kept(tool, old @tools) }
-    invariant used.size == at
-      and every i in 0..at { is_taken_from(used[i], recipe.needs[i], old @tools) }
-
-    invariant every i in 0..at { is_first_choice(used[i].tool, recipe.needs[i], old @tools) }
-
-    used.push(wear_down(edit @tools, need))
-  }
-
+  var used = wear_tools(edit @tools, recipe)
   if recipe.melts is some(model) { used.push(melt_down(edit @tools, model)) }
 
   match recipe.product {
@@ -158,6 +141,66 @@ fn Stock.consume(edit self, recipe: Recipe) {
   }
 
   for input in recipe.inputs { @remove(input.count, input.material) }
+}
+
+fn wear_tools(edit tools: List<Tool>, recipe: Recipe) -> List<Use> {
+  proved require every need in recipe.needs {
+    any tool in tools { is_fit(tool, need) }
+  }
+
+  claim result.size == recipe.needs.size and every at, need in recipe.needs {
+    is_taken_from(result[at], need, old tools) and is_first_choice(result[at].tool, need, old tools)
+  }
+
+  claim every kind: Kind {
+    life(tools, kind) == life(old tools, kind) - worn(recipe.needs, kind)
+  }
+
+  claim every tool: Tool {
+    copies(tools, tool) == copies(old tools, tool) + turnover(result, tool)
+  }
+
+  claim every tool in tools { is_kept(tool, old tools) }
+  claim iron_tools(tools) <= iron_tools(old tools)
+
+  // A job doesn't wear the kind of tool that it melts.
+  claim every tool: Tool {
+    if recipe.melts == tool.model { tools.has(tool) == (old tools).has(tool) }
+  }
+
+  var used = List<Use>()
+  for at, need in recipe.needs {
+    invariant every kind: Kind {
+      life(tools, kind) == life(old tools, kind) - worn(recipe.needs[..at], kind)
+    }
+
+    invariant every later in recipe.needs[at..] {
+      every tool in old tools {
+        if is_fit(tool, later) { tools.has(tool) }
+      }
+    }
+
+    invariant every tool: Tool {
+      copies(tools, tool) == copies(old tools, tool) + turnover(used, tool)
+    }
+
+    invariant every tool: Tool {
+      if recipe.needs[..at].all(done => done.kind != tool.model.kind) {
+        tools.has(tool) == (old tools).has(tool)
+      }
+    }
+
+    invariant iron_tools(tools) <= iron_tools(old tools)
+    invariant every tool in tools { is_kept(tool, old tools) }
+    invariant used.size == at
+      and every i in 0..at { is_taken_from(used[i], recipe.needs[i], old tools) }
+
+    invariant every i in 0..at { is_first_choice(used[i].tool, recipe.needs[i], old tools) }
+
+    used.push(wear_down(edit tools, need))
+  }
+
+  used
 }
 
 // Workers spare the ship's tools if they can. After that, they take the crudest tool that will do,
@@ -199,6 +242,8 @@ fn wear_down(edit tools: List<Tool>, need: Need) -> Use {
     copies(tools, tool) == copies(old tools, tool) + turnover([result], tool)
   }
 
+  claim iron_tools(tools) <= iron_tools(old tools)
+
   at = choose_tool(tools, need) else panic("a tool serves the need")
   tool = tools[at]
   if tool.left == need.wear { _ = tools.remove(at) } else { tools[at].left -= need.wear }
@@ -207,6 +252,19 @@ fn wear_down(edit tools: List<Tool>, need: Need) -> Use {
 
 // Takes the one with the least wear left, and the ship's in a tie.
 fn melt_down(edit tools: List<Tool>, model: Model) -> Use {
+  proved require any tool in tools { tool.model == model }
+
+  claim result.wear == result.tool.left and is_first_scrap(result.tool, model, old tools)
+  claim every tool in tools { (old tools).has(tool) }
+  claim iron_tools(tools) == iron_tools(old tools) - iron_tools([result.tool])
+  claim every kind: Kind {
+    life(tools, kind) == life(old tools, kind) - life([result.tool], kind)
+  }
+
+  claim every tool: Tool {
+    copies(tools, tool) == copies(old tools, tool) + turnover([result], tool)
+  }
+
   at = tools.find_min_by(tool => (tool.model != model, tool.left, not tool.is_from_ship))
     else panic("there's a tool to melt")
   tool = tools.remove(at)
@@ -228,8 +286,23 @@ spec fn is_taken_before(a: Tool, b: Tool) -> Bool {
   a.left < b.left
 }
 
+// It's the most worn of its model, and the ship's if one of the ship's is just as worn.
+spec fn is_first_scrap(chosen: Tool, model: Model, tools: [Tool]) -> Bool {
+  chosen.model == model and tools.has(chosen) and every tool in tools {
+    if tool.model == model {
+      chosen.left < tool.left
+        or (chosen.left == tool.left and (chosen.is_from_ship or not tool.is_from_ship))
+    }
+  }
+}
+
+spec fn iron_held(stock: Stock) -> Int { stock.amount(:iron) + iron_tools(stock.tools) }
+
+spec fn iron_tools(tools: [Tool]) -> Int { tools.count(tool => tool.model.quality == 3) }
+
 pub spec fn is_equipped(stock: Stock, recipe: Recipe) -> Bool {
   (if recipe.site is some(site) { stock.planet.resources.has(site) } else { true })
+    and (recipe.melts is not some(model) or any tool in stock.tools { tool.model == model })
     and every input in recipe.inputs { stock.amount(input.material) >= input.count }
     and every need in recipe.needs {
       any tool in stock.tools { is_fit(tool, need) }
@@ -248,11 +321,17 @@ pub spec fn is_job(before: Stock, recipe: Recipe, used: [Use], after: Stock) -> 
     // It takes exactly the stated wear.
     and every kind: Kind {
       life(after.tools, kind)
-        == life(before.tools, kind) - worn(recipe.needs, kind) + gained(recipe, kind)
+        == life(before.tools, kind)
+          - worn(recipe.needs, kind)
+          - melted(recipe, used, kind)
+          + gained(recipe, kind)
     }
     // The wear falls on tools that the colony had, and that were good enough.
-    and used.size == recipe.needs.size
+    and used.size == recipe.needs.size + (if recipe.melts is none { 0 } else { 1 })
     and every at, need in recipe.needs { is_taken_from(used[at], need, before.tools) }
+    // Melting uses up one more.
+    and (recipe.melts is not some(model)
+      or is_used_up(used[recipe.needs.size], model, before.tools))
     // It falls on the very tools that are reported. The rest stay as they were, and a new tool is
     // unworn and the colony's own.
     and every tool: Tool {
@@ -265,6 +344,25 @@ pub spec fn is_job(before: Stock, recipe: Recipe, used: [Use], after: Stock) -> 
     and every tool in after.tools {
       is_kept(tool, before.tools) or recipe.product == :tool(tool.model)
     }
+}
+
+// One iron tool, 1 fuel and 1 wear from a hearth become 1 iron, and nothing else changes.
+pub proof fn melting_is_exact(before: Stock, recipe: Recipe, used: [Use], after: Stock) {
+  require recipe.is_melting(), is_job(before, recipe, used, after)
+  claim used.size == 2 and used[0].wear == 1 and used[0].tool.model is :furnace | :forge
+  claim used[1].tool.model is :iron_axe | :iron_spade | :iron_hammer | :iron_saw
+  claim every tool: Tool {
+    copies(after.tools, tool)
+      == copies(before.tools, tool) + turnover([used[0]], tool) - copies([used[1].tool], tool)
+  }
+
+  claim after.amount(:fuel) == before.amount(:fuel) - 1
+  claim after.amount(:iron) == before.amount(:iron) + 1
+  claim every material: Material {
+    material is :fuel | :iron or after.amount(material) == before.amount(material)
+  }
+
+  prove used == [used[0], used[1]]
 }
 
 spec fn taken(inputs: [Amount], material: Material) -> Int {
@@ -284,12 +382,24 @@ spec fn worn(needs: [Need], kind: Kind) -> Int {
   needs.sum(need => if need.kind == kind { need.wear } else { 0 })
 }
 
+spec fn melted(recipe: Recipe, used: [Use], kind: Kind) -> Int {
+  if recipe.melts is some(model) and model.kind == kind and used.last() is some(scrap) {
+    scrap.tool.left
+  } else {
+    0
+  }
+}
+
 spec fn gained(recipe: Recipe, kind: Kind) -> Int {
   if recipe.product is :tool(model) and model.kind == kind { model.life } else { 0 }
 }
 
 spec fn is_taken_from(use: Use, need: Need, tools: [Tool]) -> Bool {
   use.wear == need.wear and is_fit(use.tool, need) and tools.has(use.tool)
+}
+
+spec fn is_used_up(use: Use, model: Model, tools: [Tool]) -> Bool {
+  use.wear == use.tool.left and use.tool.model == model and tools.has(use.tool)
 }
 
 // Tools have no names, so two are the same if their model, their wear and their origin are.
