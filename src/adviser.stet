@@ -1,5 +1,5 @@
 // What the adviser concludes about a colony's stock.
-import ./chain { Chain, spares_ship }
+import ./chain { Chain, melts_nothing, spares_ship }
 import ./goods { Item, Model, essentials }
 import ./planner
 import ./reach { Reach, no_chain_makes }
@@ -13,7 +13,7 @@ pub type Verdict =
 
 pub fn judge(stock: Stock, item: Item) -> Verdict {
   claim if result is :replaceable(chain) | :within_reach(chain) {
-    chain.stocks[0] == stock and chain.makes(item)
+    chain.stocks[0] == stock and chain.makes(item) and melts_nothing(chain)
   }
 
   claim if result is :replaceable(chain) { stock.has(item) and spares_ship(chain) }
@@ -49,6 +49,7 @@ pub fn renewal(stock: Stock) -> Chain? {
 pub spec fn is_renewal(stock: Stock, chain: Chain) -> Bool {
   chain.stocks[0] == stock
     and spares_ship(chain)
+    and melts_nothing(chain)
     and every model in [Model.iron_axe, :iron_spade, :iron_hammer, :iron_saw, :forge] {
       stock.tools.any(tool => tool.model == model) and chain.makes(:tool(model))
     }
@@ -64,10 +65,11 @@ fn home_chain(stock: Stock, goals: [Item]) -> Chain? {
 // Plans with what `usable` has, and then tries the plan on the real stock.
 fn find_chain(stock: Stock, usable: Reach, goals: [Item]) -> Chain? {
   claim if result is some(chain) {
-    chain.stocks[0] == stock and every goal in goals { chain.makes(goal) }
+    chain.stocks[0] == stock and melts_nothing(chain) and every goal in goals { chain.makes(goal) }
   }
 
   jobs = try planner.propose(usable, goals)
+  if jobs.any(job => job.is_melting()) { panic("the planner's book has no melting") }
   chain = Chain.rehearse(stock, jobs) else panic("the planner's jobs run")
   if not goals.all(goal => chain.makes(goal)) { panic("the planner's jobs make its goals") }
   chain

@@ -33,6 +33,10 @@ pub fn Chain.rehearse(start: Stock, recipes: [Recipe]) -> Chain? {
 
 pub fn Chain.makes(self, item: Item) -> Bool { @steps.any(step => step.recipe.item() == item) }
 
+pub spec fn melts_nothing(chain: Chain) -> Bool {
+  every step in chain.steps { step.recipe.melts is none }
+}
+
 pub fn Chain.leans_on_ship(self) -> Bool {
   claim result == not spares_ship(self)
 

@@ -1,6 +1,6 @@
 // The adviser's words.
 import ./adviser { Verdict, judge }
-import ./chain { Chain }
+import ./chain { Chain, melts_nothing }
 import ./chronicle
 import ./colony { Colony }
 import ./goods { Item, essentials }
@@ -103,6 +103,9 @@ pub fn plan(edit page: Page, colony: Colony, item: Item) {
 
 // Each row of jobs is a line that the player could type.
 pub fn show_chain(edit page: Page, chain: Chain) {
+  // Whether to give up a tool is the player's choice.
+  proved require melts_nothing(chain)
+
   page.comma_rows(as_typed(chain.steps.map(step => Order.job(step.recipe))))
 
   ship_uses = chain.steps.flat_map(step => step.used).filter(use => use.tool.is_from_ship)

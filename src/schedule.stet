@@ -41,6 +41,9 @@ pub type Schedule {
     if order is :end { setback(@colonies[at], @colonies[at + 1]) is none }
   }
 
+  // Whether to give up a tool is the player's choice.
+  claim every order in @orders { order is not :job(recipe) or recipe.melts is none }
+
   // Nothing ends the game, except the last order of a schedule that's headed victory.
   claim every at in 1..@orders.size { @colonies[at].fate() is none }
   claim match @goal {
@@ -49,7 +52,7 @@ pub type Schedule {
   }
 
 // Takes orders until they win or complete the goal, and leaves the rest. Returns none if they run
-// out first, or if one of them would be refused or warned of.
+// out first, or if one of them would melt a tool, or be refused or warned of.
 pub fn Schedule.rehearse(start: Colony, goal: Goal, orders: [Order]) -> Schedule? {
   claim if result is some(schedule) { schedule.colonies[0] == start }
 
@@ -73,6 +76,8 @@ pub fn Schedule.rehearse(start: Colony, goal: Goal, orders: [Order]) -> Schedule
 
   var colonies: List<Colony> = [start]
   for at, order in orders {
+    if order is :job(recipe) and recipe.is_melting() { return none }
+
     before = colonies[at]
     after = try carry_out(before, order)
     if order is :end and setback(before, after) is not none { return none }

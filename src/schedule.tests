@@ -30,6 +30,14 @@ test "no job may be refused" {
   expect Schedule.rehearse(colony, timber, [chop, :job(each(:till, :kiln)), :end]) is none
 }
 
+test "no job may melt a tool, even one that could be spared" {
+  tools = [made(:iron_axe), made(:iron_axe), made(:iron_saw), made(:furnace)]
+  colony = Colony(stock_of(gentle, tools, [(4, :food), (1, :fuel)]), 2)
+  job = each(Recipe.fell, :melt_axe)
+  expect colony.can_work(job)
+  expect (Schedule.rehearse(colony, timber, [:job(job), chop, :end]) is none) == (job == :melt_axe)
+}
+
 test "nobody may starve or freeze" {
   (food, planks) = each((3, 2), (4, 1))
   colony = equipped(:winter, [(food, :food), (planks, :planks)])
