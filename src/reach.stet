@@ -30,9 +30,15 @@ fn open_up(stock: Stock, take open: List<Recipe>, recipes: [Recipe]) -> List<Rec
     if might_run(stock, result, recipe) { result.has(recipe) }
   }
 
+  var waiting = recipes.filter(recipe => stock.planet.allows(recipe) and not open.has(recipe))
   loop {
-    opened = recipes.filter(recipe => not open.has(recipe) and might_run(stock, open, recipe))
+    invariant every recipe in recipes {
+      if stock.planet.allows(recipe) { open.has(recipe) or waiting.has(recipe) }
+    }
+
+    opened = waiting.filter(recipe => might_run(stock, open, recipe))
     if opened.is_empty() { return open }
+    waiting.retain(recipe => not opened.has(recipe))
     open.extend(opened)
   }
 }
