@@ -58,5 +58,14 @@ echo 'pack axe, pack spade, pack hammer, pack saw, schedule victory' |
   timeout 2 "$PROGRAM" --seed 14 > missed
 grep -q '^The adviser finds no safe schedule for that.' missed
 
+# A huge order melts both of the ship's axes, and stops there.
+"$PROGRAM" --seed 6 > melted <<'END'
+pack 2 axes, pack spade, pack hammer, pack saw, pack 2 bricks, pack 3 planks, pack 2 fuel, land
+water bellows, furnace, melt axe 9223372036854775807
+look
+END
+[ "$(grep -c "The ship's axe is melted down.$" melted)" = 2 ]
+grep -q '^Stores: 2 fuel, 2 iron$' melted
+
 # Everything fits an 80-column terminal.
-[ -z "$(awk 'length > 80' won lost odd shown followed)" ]
+[ -z "$(awk 'length > 80' won lost odd shown followed melted)" ]
