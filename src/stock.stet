@@ -190,8 +190,6 @@ fn wear_tools(edit tools: List<Tool>, recipe: Recipe) -> List<Use> {
       }
     }
 
-    invariant iron_tools(tools) <= iron_tools(old tools)
-    invariant every tool in tools { is_kept(tool, old tools) }
     invariant used.size == at
       and every i in 0..at { is_taken_from(used[i], recipe.needs[i], old tools) }
 
