@@ -1243,3 +1243,52 @@ test "melting drops a schedule, unless it's refused" {
   var game = melters("{earlier}, schedule timber, melt axe")
   expect game.reply("follow").starts_with(no_schedule) == is_dropped
 }
+
+const four_tools = "pack axe, pack spade, pack hammer, pack saw"
+const can_undo = "You can still 'undo'."
+
+fn melting_warning(name: Str) -> Text {
+  "Now no new {name} can be made without melting! {can_undo}"
+}
+
+fn doubt_warning(name: Str) -> Text {
+  "Now the adviser sees no way to make a new {name}. {can_undo}"
+}
+
+test "a job that leaves melting as the only hope stops its line, and can be undone" {
+  var game = played(5, ["{four_tools}, land", "plough 4, end"])
+  expect game.reply("plough 4, end").ends_with("""
+    Made 14 food. The ship's spade BREAKS!
+    Now no new forge can be made without melting! You can still 'undo'.
+    {skipped}
+    [Year 1, summer: 0 workers free]
+
+    """)
+  expect game.reply("undo, plan forge").contains("taken back.\nforge: within reach")
+}
+
+test "a job that puts an essential in doubt stops its order, and the next job doesn't warn again" {
+  var game = played(37, [sawless_landing("pack hammer, pack 4 food, pack 7 planks")])
+  expect game.reply("sluice sand 4, end") == """
+    Made 3 ore. The ship's spade has 15 left.
+    Made 3 ore. The ship's spade has 14 left.
+    Made 3 ore. The ship's spade has 13 left.
+    Now the adviser sees no way to make a new forge. You can still 'undo'.
+    {skipped}
+    [Year 1, spring: 1 worker free]
+
+    """
+  var undone = copy game
+  expect undone.reply("undo, plan forge").contains("forge: within reach, in 20 jobs")
+  expect game.reply("sluice sand, end").contains("has 12 left.\nThe settlers eat")
+}
+
+test "a job names the first essential that's newly in doubt, and warns of melting after a doubt" {
+  var game = played(5, [
+    "{four_tools}, pack 2 food, pack 2 planks, land",
+    "quarry 3, plough, end, plough 4, end, stone axe 4, end",
+  ])
+  expect game.reply("stone axe 4").contains("has 8 left.\n{doubt_warning("iron saw")}\n[")
+  expect game.reply("end, quarry 2").contains("has 1 left.\n{doubt_warning("forge")}\n[")
+  expect game.reply("quarry, end").contains("BREAKS!\n{melting_warning("forge")}\n{skipped}\n[")
+}
