@@ -33,6 +33,19 @@ pub fn judge(stock: Stock, item: Item) -> Verdict {
   }
 }
 
+pub fn has_chain(stock: Stock, model: Model) -> Bool {
+  judge(stock, :tool(model)) is :replaceable(_) | :within_reach(_)
+}
+
+// No essential has lost its chain, or its last hope of being made without melting.
+pub spec fn is_harmless(before: Stock, after: Stock) -> Bool {
+  every model in essentials {
+    (has_chain(after, model) or not has_chain(before, model))
+      and (Reach(before).is_lost_without_melting(:tool(model))
+        or not Reach(after).is_lost_without_melting(:tool(model)))
+  }
+}
+
 // Returns the essentials that the adviser knows no way to make.
 pub fn endangered(stock: Stock) -> List<Item> {
   essentials.map(model => Item.tool(model)).filter(item => judge(stock, item) is :in_doubt | :lost)

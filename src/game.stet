@@ -1,5 +1,5 @@
 // One game, which answers each line that the player types.
-import ./adviser
+import ./adviser { is_harmless }
 import ./briefing
 import ./chronicle
 import ./colony { Colony, Fate, has_earned, setback }
@@ -236,6 +236,16 @@ fn Game.obey_aboard(edit self, edit page: Page, order: ShipOrder) {
 }
 
 fn Game.obey_ashore(edit self, edit page: Page, order: ColonyOrder) {
+  // An order for jobs only lets its line go on if it has cost the adviser no essential's chain, and
+  // hasn't left melting as one's only hope.
+  claim if succeeds
+      and order is :work(_, _)
+      and old @phase is :settling(before)
+      and @phase is :settling(after)
+      and after.colony.fate() is none {
+    is_harmless(before.colony.stock, after.colony.stock)
+  }
+
   if edit @phase is not :settling(turn) { fail Rebuff { reason: land_first } }
   match order {
     :work(recipe, times) => for _ in 0..times {

@@ -3,6 +3,7 @@ import ./adviser { judge, renewal }
 import ./colony { Season }
 import ./goods { Item, Material, items }
 import ./ledger { Ledger }
+import ./optimist { only_by_melting }
 import ./reader { printed_jobs, unwrapped }
 import ./samples {
   colony_in, every_planet, gentle, harsh, hilly, lean_stock, made, shipped, stock_of, worn,
@@ -502,14 +503,34 @@ fn Audit.work(edit self, recipe: Recipe, times: Int) {
     @past.push(before)
     @is_warned = false
     rest = copy rest.trim_prefix(report).trim()
+    if job_warning(before.stock(), @ledger.stock()) is some(warning) {
+      expect rest == "{warning} {@ledger.prompt()}"
+      return
+    }
+
     if rest.starts_with("Now no new") { @told_of_loss_at = @told_of_loss_at else @past.size }
     if rest.starts_with("Now no new") or rest.starts_with("The adviser comes running") { break }
   }
 
   expect not rest.contains("Made ")
   if @past.size > done and not @game.is_over() {
-    expect rest.contains("You can still 'undo'") == @can_undo_a_loss()
+    expect rest.contains(can_undo) == @can_undo_a_loss()
+    expect rest.contains(can_undo) == rest.contains("can ever be made!")
   }
+}
+
+// What a job should say if it has harmed an essential, short of losing one.
+fn job_warning(before: Stock, after: Stock) -> Text? {
+  verdicts = forge_first.map(goal => (goal, judge(before, goal), judge(after, goal)))
+  if verdicts.any(row => row is (_, _, :lost)) or renewal(after) is not none { return none }
+
+  (earlier, later) = (only_by_melting(before), only_by_melting(after))
+  if forge_first.first_where(goal => later.has(goal) and not earlier.has(goal)) is some(goal) {
+    return melting_warning(goal.title())
+  }
+
+  row = try verdicts.first_where(row => row is (_, :replaceable(_) | :within_reach(_), :in_doubt))
+  doubt_warning(row.0.title())
 }
 
 // Whether an essential is lost now, and none would be with this season's jobs taken back.
@@ -564,15 +585,16 @@ fn deaths_at_stake(report: Str) -> List<Stake> {
   [Stake { warning: "Settlers would die: {dead}", outcome: "buries its dead: {dead}" }]
 }
 
+const forge_first: List<Item> = [
+  :tool(:forge),
+  :tool(:iron_saw),
+  :tool(:iron_hammer),
+  :tool(:iron_spade),
+  :tool(:iron_axe),
+]
+
 fn essential_at_stake(before: Stock, after: Stock) -> List<Stake> {
-  goals = [
-    Item.tool(:forge),
-    :tool(:iron_saw),
-    :tool(:iron_hammer),
-    :tool(:iron_spade),
-    :tool(:iron_axe),
-  ]
-  verdicts = goals.map(goal => (goal.title(), judge(before, goal), judge(after, goal)))
+  verdicts = forge_first.map(goal => (goal.title(), judge(before, goal), judge(after, goal)))
   if verdicts.any(row => row is (_, :lost, _)) or renewal(after) is not none { return [] }
 
   if verdicts.first_where(row => row is (_, _, :lost)) is some((name, _, _)) {
@@ -627,7 +649,7 @@ test "what the player reads of jobs, undo and seasons agrees with a plain model"
     "is lost",
     "Nobody is left",
     "Year 3",
-    "You can still 'undo'",
+    "can ever be made! You can still 'undo'",
   ]
   expect events.filter(event => not transcripts.any(text => text.contains(event))) == []
 }
@@ -714,11 +736,13 @@ test "the audited years come to each kind of warning" {
     + [audit_fuelless_winter()]
   events = [
     "no way to win",
-    "You can still 'undo'",
+    "can ever be made! You can still 'undo'",
+    "without melting!",
+    "Now the adviser sees no way",
     "no new forge could",
     "no new iron saw could",
-    "to make a new forge",
-    "to make a new iron saw",
+    "would see no way to make a new forge",
+    "would see no way to make a new iron saw",
     "of hunger. The roofs would",
     "of cold. The roofs would",
   ]
@@ -960,9 +984,11 @@ fn audit_schedule(take game: Game, asked: Str) -> Text? {
 
     audit.transcript.clear()
     for job in printed_jobs("  {orders.trim_suffix("end")}") {
+      earlier = audit.ledger.stock()
       report = audit.ledger.work(job) else panic("the model refuses the job")
+      expect job_warning(earlier, audit.ledger.stock()) is none
       expect audit.reply(job.title()).starts_with(report)
-      expect not audit.transcript.contains("Now no new")
+      expect not audit.transcript.contains(can_undo)
       jobs += 1
       if job.item().title() == asked and last_age is none {
         last_age = audit.ledger.age + if date.ends_with("autumn") { 1 } else { 0 }
@@ -1030,7 +1056,7 @@ fn typed_plan(take game: Game, item: Item) -> Game? {
     }
 
     if report.contains("VICTORY") { return game }
-    if game.is_over() or report.contains("Now no new") or report.contains(ask_again) { return none }
+    if game.is_over() or report.contains(can_undo) or report.contains(ask_again) { return none }
     if is_made and report.starts_with("The settlers eat") and not report.contains("winter:") {
       break
     }

@@ -1,4 +1,5 @@
 import ./goods { items }
+import ./optimist { beyond_making }
 import ./samples { Sample, gentle, harsh, lean_stock, made, shipped, stock_of }
 
 fn lost_items(stock: Stock) -> List<Text> {
@@ -42,20 +43,6 @@ test "every link of a trail is something that the colony lacks" (sample: Sample)
 test "whatever isn't lost could be made, if jobs used nothing up" {
   for seed in 0..300 {
     start = lean_stock(seed)
-    var tools = copy start.tools, stores = List<(Size, Material)>(), unmade = copy items
-    for material in Material.all { stores.push((start.amount(material), material)) }
-    loop {
-      stock = stock_of(start.planet, tools, stores)
-      next = Recipe.all.first_where(
-        recipe => unmade.has(recipe.item()) and stock.lacks(recipe).is_empty()
-      ) else break
-      unmade.retain(item => item != next.item())
-      match next.item() {
-        :tool(model) => tools.push(made(model))
-        :material(material) => stores.push((99, material))
-      }
-    }
-
-    expect lost_items(start) == unmade.map(item => item.title())
+    expect lost_items(start) == beyond_making(start, Recipe.all).map(item => item.title())
   }
 }

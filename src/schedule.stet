@@ -1,6 +1,6 @@
 // Safe orders, season by season. The only way to get a Schedule is to try its orders on a copy of
 // the colony.
-import ./adviser { judge }
+import ./adviser { is_harmless, judge }
 import ./colony { Colony, setback }
 import ./goods { Item, essentials }
 import ./reach { Reach }
@@ -39,6 +39,12 @@ pub type Schedule {
   claim every at, order in @orders { carry_out(@colonies[at], order) == @colonies[at + 1] }
   claim every at, order in @orders {
     if order is :end { setback(@colonies[at], @colonies[at + 1]) is none }
+  }
+
+  claim every at, order in @orders {
+    if order is :job(_) and @colonies[at + 1].fate() is none {
+      is_harmless(@colonies[at].stock, @colonies[at + 1].stock)
+    }
   }
 
   // Whether to give up a tool is the player's choice.

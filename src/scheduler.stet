@@ -1,6 +1,6 @@
 // Finds a schedule for a goal: plan's chain if that's safe, and otherwise one of many drafts. It
 // can miss a schedule that exists, if that one is very tight.
-import ./adviser { judge }
+import ./adviser { has_chain, judge }
 import ./chain { Chain }
 import ./colony { Colony }
 import ./draft { Draft, search_effort }
@@ -71,7 +71,7 @@ fn Search.new(colony: Colony, goal: Goal) -> Search {
     colony,
     goal,
     book: Reach(colony.stock).book(),
-    to_keep: essentials.filter(model => has_chain(colony, model)),
+    to_keep: essentials.filter(model => has_chain(colony.stock, model)),
     // Every job looks through all the tools, so a hoard of them makes each unit of effort slower.
     effort_left: max_effort / (1 + colony.stock.tools.size / 50),
   }
@@ -97,7 +97,7 @@ fn Search.first_safe(edit self, drafts: [Draft]) -> Schedule? {
     if not @tried.add(draft.orders) { continue }
 
     // Most unsafe drafts leave a new doubt, which is far quicker to find than by rehearsing them.
-    if draft.is_victory() or @to_keep.all(model => has_chain(draft.colony, model)) {
+    if draft.is_victory() or @to_keep.all(model => has_chain(draft.colony.stock, model)) {
       if Schedule.rehearse(@colony, @goal, draft.orders) is some(schedule) { return schedule }
       @effort_left -= (draft.colony.age - @colony.age) * essentials.size * search_effort
     }
@@ -107,8 +107,4 @@ fn Search.first_safe(edit self, drafts: [Draft]) -> Schedule? {
   }
 
   none
-}
-
-fn has_chain(colony: Colony, model: Model) -> Bool {
-  judge(colony.stock, :tool(model)) is :replaceable(_) | :within_reach(_)
 }
