@@ -23,12 +23,18 @@ None.
 12. `follow` never carries out a schedule that was made for a colony other than the one I have now.
 13. Melting takes exactly one iron tool, 1 fuel and 1 wear from a hearth, and gives exactly 1 iron.
 14. No chain or schedule that I'm shown has melting in it, even the chain that wins.
+15. While no essential is lost and the game goes on, no job takes away the adviser's chain for an
+    essential without stopping to offer `undo`.
 
 ## Other rules
 - Workers choose their own tools: the ship's last, and otherwise the crudest that will do, and then
   the most worn. One tool has to take all of a job's wear, and finishes the job that breaks it.
-- What only melting could make is "in doubt", and not "lost". So it brings no defeat, and the job
-  that leaves it so doesn't warn or stop its line.
+- What only melting could make is "in doubt", and not "lost". So it brings no defeat, even if
+  there are too few tools to melt. Melting is an item's "only hope" if it isn't lost, but would be
+  if melting didn't exist.
+- A job warns if it newly leaves melting as an essential's only hope, or else if it puts in doubt
+  one that the adviser had a chain for. It names the first that's newly so of forge, iron saw, iron
+  hammer, iron spade and iron axe. It says neither if it wins, or if an essential is lost afterward.
 - The adviser names a melting job only to say why a breakage would lose something that only melting
   could make.
 - Each settler does one job a season, and what it makes can be used at once.
@@ -52,8 +58,8 @@ None.
 - A warning changes nothing in the colony, and stops its line. `end` asks afresh after a job or an
   `undo` is carried out, but not after looking, advice or a refused order.
 - An order for several jobs does as many as it can, but `pack` and `unpack` do all or none. A line
-  stops at its first command that fails. An order and its line also stop after any job that leaves
-  an essential lost, unless one was lost before the landing.
+  stops at its first command that fails. An order and its line also stop after a job that warns,
+  as any does that leaves an essential lost, unless one was lost before the landing.
 - "One breakage from being lost" supposes that the tool breaks now, with its remaining wear unused.
 - A planet has one source each of bricks, fuel, bellows and ore, and a third of them have no copper.
 - No job or `end` in a schedule has anything to warn of. A landing can still warn.

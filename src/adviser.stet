@@ -46,6 +46,27 @@ pub spec fn is_harmless(before: Stock, after: Stock) -> Bool {
   }
 }
 
+// What a job has done to an essential, short of losing it.
+pub type Harm = needs_melting(Model) | in_doubt(Model)
+
+pub fn harm(before: Stock, after: Stock) -> Harm? {
+  proved require every model in essentials { not Reach(after).is_lost(:tool(model)) }
+
+  claim (result is none) == is_harmless(before, after)
+
+  (earlier, later) = (Reach(before), Reach(after))
+  for model in reverse essentials {
+    if later.is_lost_without_melting(:tool(model))
+        and not earlier.is_lost_without_melting(:tool(model)) {
+      return :needs_melting(model)
+    }
+  }
+
+  :in_doubt(
+    try essentials.last_where(model => not has_chain(after, model) and has_chain(before, model))
+  )
+}
+
 // Returns the essentials that the adviser knows no way to make.
 pub fn endangered(stock: Stock) -> List<Item> {
   essentials.map(model => Item.tool(model)).filter(item => judge(stock, item) is :in_doubt | :lost)

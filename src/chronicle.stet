@@ -1,4 +1,5 @@
 // What the player is told about the colony: how it stands, what its workers did, and how it ends.
+import ./adviser { Harm }
 import ./colony { Colony, Fate, Refusal, Setback, Toll, has_earned, ration, roof_planks }
 import ./goods { Material }
 import ./page { Page, counted, graded, listed, stars, tool_name }
@@ -60,6 +61,15 @@ pub fn job(edit page: Page, recipe: Recipe, used: [Use]) {
   }
 
   page.say(sentences.join(" "))
+}
+
+pub fn job_warning(harm: Harm) -> Text {
+  news = match harm {
+    :needs_melting(model) => "Now no new {model.title()} can be made without melting!"
+    :in_doubt(model) => "Now the adviser sees no way to make a new {model.title()}."
+  }
+
+  "{news} You can still 'undo'."
 }
 
 pub const nobody_free = "Nobody is free. Type 'end' to end the season."

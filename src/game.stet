@@ -236,24 +236,32 @@ fn Game.obey_aboard(edit self, edit page: Page, order: ShipOrder) {
 }
 
 fn Game.obey_ashore(edit self, edit page: Page, order: ColonyOrder) {
-  // An order for jobs only lets its line go on if it has cost the adviser no essential's chain, and
-  // hasn't left melting as one's only hope.
+  // An order for jobs stops its line if it costs the adviser her chain for an essential, or leaves
+  // melting as one's only hope.
   claim if succeeds
       and order is :work(_, _)
-      and old @phase is :settling(before)
-      and @phase is :settling(after)
-      and after.colony.fate() is none {
-    is_harmless(before.colony.stock, after.colony.stock)
+      and old @phase is :settling(start)
+      and not start.began_stranded() {
+    @phase is not :settling(later) or is_harmless(start.colony.stock, later.colony.stock)
   }
 
   if edit @phase is not :settling(turn) { fail Rebuff { reason: land_first } }
   match order {
     :work(recipe, times) => for _ in 0..times {
+      invariant old @phase is :settling(start)
+        and turn.began_stranded() == start.began_stranded()
+        and (turn.began_stranded() or is_harmless(start.colony.stock, turn.colony.stock))
+
+      before = copy turn.colony.stock
       turn.work(edit page, recipe)
       @schedule = none
 
+      fate = turn.colony.fate() else {
+        harm = adviser.harm(before, turn.colony.stock) else continue
+        fail Rebuff { reason: chronicle.job_warning(harm) }
+      }
+
       // Victory comes at once, but defeat waits for the season's end, so that it can be undone.
-      fate = turn.colony.fate() else continue
       if fate is :stranded(model) {
         if turn.began_stranded() { continue }
         fail Rebuff { reason: "Now no new {model.title()} can ever be made! You can still 'undo'." }

@@ -450,7 +450,7 @@ test "end asks before the roofs lose an essential that was already in doubt" {
 
 test "the roofs aren't blamed for what a job has lost" {
   landing = sawless_landing("pack hammer, pack 4 food, pack 7 planks")
-  var game = played(37, [landing, "sluice sand 4, end, sluice sand, end, end"])
+  var game = played(37, [landing, "sluice sand 4", "sluice sand 4", "end, sluice sand, end, end"])
   expect game.reply("sluice sand 4").contains("Now no new forge can ever be made!")
   expect game.reply("end").contains("DEFEAT after 4 seasons. No new forge")
 }
@@ -737,7 +737,6 @@ test "the audited years come to each kind of warning" {
   events = [
     "no way to win",
     "can ever be made! You can still 'undo'",
-    "without melting!",
     "Now the adviser sees no way",
     "no new forge could",
     "no new iron saw could",
@@ -1245,8 +1244,9 @@ fn last_spade() -> Game {
 
 test "a colony that melting could save isn't told of a loss, and can win with a ship's iron" {
   var game = last_spade()
-  expect game.reply("cut peat, end")
-    .starts_with("Made 2 fuel. The ship's spade BREAKS!\nThe settlers")
+  expect game.reply("cut peat")
+    .starts_with("Made 2 fuel. The ship's spade BREAKS!\n{melting_warning("forge")}\n[")
+  expect game.reply("end").starts_with("The settlers")
   expect game.reply("plan spade").starts_with("iron spade: IN DOUBT")
   expect game.reply("schedule spade").starts_with(none_found)
 
@@ -1257,7 +1257,8 @@ test "a colony that melting could save isn't told of a loss, and can win with a 
 
 test "melting a tool that can't be spared warns, stops its line, and can be undone" {
   var game = last_spade()
-  expect game.reply("cut peat, melt hammer, end").contains(
+  _ = game.reply("cut peat")
+  expect game.reply("melt hammer, end").contains(
     "is melted down.\nNow no new forge can ever be made! You can still 'undo'.\n{skipped}\n"
   )
   line = each("end", "undo, end")
@@ -1317,4 +1318,29 @@ test "a job names the first essential that's newly in doubt, and warns of meltin
   expect game.reply("stone axe 4").contains("has 8 left.\n{doubt_warning("iron saw")}\n[")
   expect game.reply("end, quarry 2").contains("has 1 left.\n{doubt_warning("forge")}\n[")
   expect game.reply("quarry, end").contains("BREAKS!\n{melting_warning("forge")}\n{skipped}\n[")
+}
+
+// On this planet, a colony's last good spade is often all that keeps it from having to melt.
+fn hilly_colony(edit rng: random.Rng) -> Colony {
+  lean = lean_stock(rng.below(1_000_000), essentials[..4])
+  var stock = stock_of(hilly, lean.tools, [(rng.below(80), :food), (rng.below(3), :iron)])
+  colony_in(Season.all[rng.below(4)], stock, 1 + rng.below(6))
+}
+
+test "each job warns of just the harm that it has done, in colonies that may have to melt" {
+  set_time_limit(240s)
+  transcripts = List.filled_by(30, seed => {
+    var rng = random.new(u64(seed))
+    var audit = Audit(hilly_colony(edit rng))
+    audit.play_out_year(edit rng)
+    audit.transcript
+  })
+
+  expect transcripts.any(text => text.contains(melting_warning("forge")))
+}
+
+test "a job that harms an essential drops a schedule, like any other" {
+  var game = played(5, ["{four_tools}, land", "plough 4, end, plough 3"])
+  expect game.reply("schedule timber, plough").contains(melting_warning("forge"))
+  expect game.reply("follow").starts_with(no_schedule)
 }

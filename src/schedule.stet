@@ -1,6 +1,6 @@
 // Safe orders, season by season. The only way to get a Schedule is to try its orders on a copy of
 // the colony.
-import ./adviser { is_harmless, judge }
+import ./adviser { harm, is_harmless, judge }
 import ./colony { Colony, setback }
 import ./goods { Item, essentials }
 import ./reach { Reach }
@@ -70,14 +70,9 @@ pub fn Schedule.rehearse(start: Colony, goal: Goal, orders: [Order]) -> Schedule
       and schedule.colonies[schedule.orders.size].age % 4 != 3
   }
 
-  // Nor does it leave a new doubt.
+  // Nor does it leave a new doubt, or melting as an essential's only hope.
   claim if result is some(schedule) and schedule.goal is :item(_) {
-    every model in essentials {
-      if judge(start.stock, :tool(model)) returns before
-          and judge(schedule.colonies[schedule.orders.size].stock, :tool(model)) returns after {
-        before is :in_doubt or after is not :in_doubt
-      }
-    }
+    is_harmless(start.stock, schedule.colonies[schedule.orders.size].stock)
   }
 
   var colonies: List<Colony> = [start]
@@ -93,9 +88,12 @@ pub fn Schedule.rehearse(start: Colony, goal: Goal, orders: [Order]) -> Schedule
     match after.fate() {
       some(:renewed(_)) => return Schedule { goal: :victory, orders: done, colonies }
       some(:stranded(_) | :perished) => return none
-      none => if is_complete(goal, done, after) {
-        if has_new_doubt(start, after) or forces_melting(start, after) { return none }
-        return Schedule { goal, orders: done, colonies }
+      none => {
+        if order is :job(_) and harm(before.stock, after.stock) is not none { return none }
+        if is_complete(goal, done, after) {
+          if harm(start.stock, after.stock) is not none { return none }
+          return Schedule { goal, orders: done, colonies }
+        }
       }
     }
   }
@@ -130,21 +128,4 @@ pub fn carry_out(before: Colony, order: Order) -> Colony? {
 // An item's schedule never stops as winter begins, when it would be too late to farm.
 pub fn is_complete(goal: Goal, done: [Order], after: Colony) -> Bool {
   done.last() == :end and after.season() != :winter and done.any(order => order.makes(goal))
-}
-
-fn has_new_doubt(before: Colony, after: Colony) -> Bool {
-  essentials.any(model => {
-    judge(after.stock, :tool(model)) is :in_doubt
-      and judge(before.stock, :tool(model)) is not :in_doubt
-  })
-}
-
-// An essential that's in doubt may still have a chain. A schedule mustn't leave melting as its only
-// hope.
-fn forces_melting(before: Colony, after: Colony) -> Bool {
-  (earlier, later) = (Reach(before.stock), Reach(after.stock))
-  essentials.any(model => {
-    later.is_lost_without_melting(:tool(model))
-      and not earlier.is_lost_without_melting(:tool(model))
-  })
 }
