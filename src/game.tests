@@ -1344,3 +1344,26 @@ test "a job that harms an essential drops a schedule, like any other" {
   expect game.reply("schedule timber, plough").contains(melting_warning("forge"))
   expect game.reply("follow").starts_with(no_schedule)
 }
+
+test "she shows no schedule that would break an axe that has to be melted" {
+  var game = played(5, [
+    "{four_tools}, pack hammer, pack 4 bricks, pack 2 fuel, land",
+    "quarry 2, plough 2, end, plough 4, end, plough",
+    "fell 3, end, fell, chop, saw planks 2, end",
+  ])
+  expect game.reply("schedule timber, follow")
+    == "{none_found}\n{skipped}\n[Year 2, spring: 5 workers free]\n"
+  expect game.reply("follow").starts_with(no_schedule)
+  expect game.reply("schedule copper") == game.reply("plan copper")
+
+  // Once the melting is done, she can show the way again.
+  for line in [
+    "stone axe 2, cut reeds 3, end, cut reeds, saw planks 4, end",
+    "reed bellows 2, furnace, melt axe, melt hammer, end",
+    "forge",
+  ] {
+    _ = game.reply(line)
+  }
+
+  expect game.reply("melt saw, iron spade, schedule victory, follow 3").contains("VICTORY")
+}
