@@ -971,6 +971,7 @@ fn audit_schedule(take game: Game, asked: Str) -> Text? {
   expect game.phase == before.phase
   if text.starts_with(none_found) or text.contains("LOST") { return none }
 
+  expect not has_to_melt(start.stock)
   expect text.lines().all(line => line.size <= 80)
   joined = text.replace("\n  ", " ")
   lines = joined.lines()
@@ -1013,12 +1014,15 @@ fn audit_schedule(take game: Game, asked: Str) -> Text? {
     expect last_age == audit.ledger.age - 1 and not game.is_over()
     doubts = adviser.endangered(start.stock)
     expect adviser.endangered(audit.ledger.stock()).all(item => doubts.has(item))
+    expect not has_to_melt(audit.ledger.stock())
   }
 
   name = if has_won { "victory" } else { asked }
   expect lines[0] == "{name}: {jobs.with_noun("job")} in {rows.size.with_noun("season")}."
   lines[0]
 }
+
+fn has_to_melt(stock: Stock) -> Bool { only_by_melting(stock).any(item => forge_first.has(item)) }
 
 fn without_prompts(text: Str) -> Text {
   unwrapped(text.split_text(" free]").map(part => part.cut_text("[Year").0).join(" "))
@@ -1366,4 +1370,16 @@ test "she shows no schedule that would break an axe that has to be melted" {
   }
 
   expect game.reply("melt saw, iron spade, schedule victory, follow 3").contains("VICTORY")
+}
+
+test "a colony that has to melt gets no schedule for anything" {
+  set_time_limit(240s)
+  stocks = List.filled_by(300, seed => stock_of(hilly, lean_stock(seed).tools, [(40, :food)]))
+  desperate = stocks.filter(stock => has_to_melt(stock))
+  expect desperate.count(stock => Colony(stock, 3).fate() is none) >= 3
+  for stock in desperate {
+    for asked in items.map(item => item.title()) + ["victory"] {
+      expect audit_schedule(settled(Colony(stock, 3)), asked) is none
+    }
+  }
 }

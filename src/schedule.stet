@@ -50,6 +50,14 @@ pub type Schedule {
   // Whether to give up a tool is the player's choice.
   claim every order in @orders { order is not :job(recipe) or recipe.melts is none }
 
+  // No order is given to a colony that has to melt a tool, since it might break the one that's
+  // needed.
+  claim every at in 0..@orders.size {
+    every model in essentials {
+      not Reach(@colonies[at].stock).is_lost_without_melting(:tool(model))
+    }
+  }
+
   // Nothing ends the game, except the last order of a schedule that's headed victory.
   claim every at in 1..@orders.size { @colonies[at].fate() is none }
   claim match @goal {
