@@ -65,13 +65,13 @@ None.
 - No job or `end` in a schedule has anything to warn of. A landing can still warn.
 - An item's schedule stops after the `end` of the season that first makes one, or after winter's if
   that's autumn. It leaves no essential lost, and none in doubt that had a chain when I asked.
-  Nor does it leave one that only melting could make, unless that was so when I asked.
+  Nor does it leave melting as an essential's only hope.
 - A schedule that wins by then stops at the winning order, and is headed `victory`. Where she has a
   choice, she prefers one that just makes the item.
 - If `plan`'s chain meets those rules, with its jobs in order and each as early as possible, that's
   the schedule. The same colony always gets the same one, in whatever order it was packed.
-- `schedule` gives `plan`'s reply for a lost item. When an essential is lost, she finds no safe
-  schedule for anything else, even victory. Both replies stop the line.
+- `schedule` gives `plan`'s reply for a lost item. When an essential is lost, or melting is its only
+  hope, she finds no safe schedule for anything else, even victory. Both replies stop the line.
 - A schedule is dropped when it's finished, or when a job, `undo`, `end`, `pack`, `unpack` or
   `suggest` of my own is carried out, even in part or to no effect. Nothing else drops it, but the
   next one that's shown takes its place.

@@ -54,7 +54,7 @@ pub fn Draft.play(edit self, max_effort: Int) -> Bool {
 
     @give(:end)
     @effort += reach_effort
-    if @has_lost_essential() { return false }
+    if not Reach(@colony.stock).might_win_without_melting() { return false }
     if is_complete(@goal, @orders, @colony) { return true }
   }
 
@@ -87,20 +87,10 @@ fn Draft.is_stuck(self) -> Bool {
 fn Draft.has_won(edit self) -> Bool {
   if not essentials.all(model => @colony.stock.has(:tool(model))) { return false }
   @effort += reach_effort
-  home = Reach(@colony.stock.without_ship_tools())
-  if essentials.any(model => home.is_lost_without_melting(:tool(model))) { return false }
+  if not Reach(@colony.stock.without_ship_tools()).might_win_without_melting() { return false }
 
   @effort += search_effort
   renewal(@colony.stock) is not none
-}
-
-// Melting only counts for an essential that had no other hope when the draft began.
-fn Draft.has_lost_essential(self) -> Bool {
-  reach = Reach(@colony.stock)
-  essentials.any(model => {
-    item = Item.tool(model)
-    reach.is_lost_without_melting(item) and (reach.is_lost(item) or not @makers(item).is_empty())
-  })
 }
 
 fn Draft.project_job(edit self) -> Recipe? {

@@ -1065,6 +1065,7 @@ fn typed_plan(take game: Game, item: Item) -> Game? {
     }
   }
 
+  if has_to_melt(game.colony().stock) { return none }
   if adviser.endangered(game.colony().stock).all(other => doubts.has(other)) { game } else { none }
 }
 

@@ -1,7 +1,7 @@
 // What is lost for good. This errs on the side of hope: it supposes that tools never wear and that
 // materials are never used up. So whatever is out of reach here is out of reach of every chain.
 import ./chain { Chain }
-import ./goods { Item, Material, Model }
+import ./goods { Item, Material, Model, essentials }
 import ./recipes { Amount, Need, Recipe }
 import ./stock { Lack, Stock, Use, is_job, is_kept }
 
@@ -68,6 +68,11 @@ pub fn Reach.book(self) -> List<Recipe> { Recipe.all.filter(recipe => @advisable
 
 pub fn Reach.is_lost_without_melting(self, item: Item) -> Bool {
   not @advisable.any(recipe => recipe.item() == item)
+}
+
+// Whether no essential is lost, or has melting as its only hope.
+pub fn Reach.might_win_without_melting(self) -> Bool {
+  essentials.all(model => not @is_lost_without_melting(:tool(model)))
 }
 
 // Whether the colony can never make any more of this, even by melting its tools.

@@ -66,7 +66,7 @@ pub type Schedule {
   }
 
 // Takes orders until they win or complete the goal, and leaves the rest. Returns none if they run
-// out first, or if one of them would melt a tool, or be refused or warned of.
+// out first, if the colony has to melt a tool, or if an order would, or be refused or warned of.
 pub fn Schedule.rehearse(start: Colony, goal: Goal, orders: [Order]) -> Schedule? {
   claim if result is some(schedule) { schedule.colonies[0] == start }
 
@@ -88,6 +88,8 @@ pub fn Schedule.rehearse(start: Colony, goal: Goal, orders: [Order]) -> Schedule
     if order is :job(recipe) and recipe.is_melting() { return none }
 
     before = colonies[at]
+    if not Reach(before.stock).might_win_without_melting() { return none }
+
     after = try carry_out(before, order)
     if order is :end and setback(before, after) is not none { return none }
 

@@ -18,6 +18,7 @@ const batch_size = 60
 const max_batches = 200
 
 pub fn find(colony: Colony, goal: Goal) -> Schedule? {
+  if not Reach(colony.stock).might_win_without_melting() { return none }
   by_plan(colony, goal) else by_drafts(colony, goal)
 }
 

@@ -81,9 +81,8 @@ test "it spends no effort on drafts that leave melting as the only hope" {
     == "fell, saw planks, end, dig clay, fire bricks, furnace, end, sluice sand, smelt iron, iron hammer, end"
 }
 
-test "a colony that has to melt a tool gets schedules for just what it can do without melting" {
+test "a colony that has to melt a tool gets no schedule, even for what takes no melting" {
   tools = [shipped(:iron_axe, 10), shipped(:iron_hammer, 14), shipped(:iron_saw, 8)]
   colony = Colony(stock_of(hilly, tools), 3)
-  expect found(colony, timber)?.ends_with("wooden spade, till, end") == true
-  expect found(colony, each(Goal.item(:material(:iron)), forge, :victory)) is none
+  expect found(colony, each(timber, :item(:material(:iron)), forge, :victory)) is none
 }
