@@ -1384,3 +1384,14 @@ test "a colony that has to melt gets no schedule for anything" {
     }
   }
 }
+
+test "a schedule for the forge doesn't leave an autumn that's too late to farm" {
+  var game =
+    played(7, ["suggest, land", "schedule fuel, follow 9", "schedule stone hammer, follow 9"])
+  expect not game.reply("schedule forge, follow 9").starts_with(none_found)
+
+  // In autumn, a schedule for food would see the winter out.
+  expect game.is_over()
+    or game.colony().season() != :autumn
+    or audit_schedule(game, "food") is not none
+}
