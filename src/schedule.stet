@@ -111,6 +111,16 @@ pub fn Schedule.rehearse(start: Colony, goal: Goal, orders: [Order]) -> Schedule
   none
 }
 
+pub fn Schedule.outcome(self) -> read Colony { @colonies[@orders.size] }
+
+// If a schedule stops as autumn begins, some other one goes on from there to spring or to victory.
+pub spec fn leaves_a_way_through_winter(schedule: Schedule) -> Bool {
+  last = schedule.outcome()
+  schedule.goal is :victory or last.age % 4 != 2 or any sequel: Schedule {
+    sequel.colonies[0] == last and (sequel.goal is :victory or sequel.outcome().age >= last.age + 2)
+  }
+}
+
 // Returns what's left after the first order, if anything is.
 pub fn Schedule.rest(take self) -> Schedule? {
   if @orders.size == 1 { return none }
