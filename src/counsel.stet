@@ -8,7 +8,7 @@ import ./page { Page, counted, graded, listed, tool_name }
 import ./reach { Reach }
 import ./recipes { Recipe }
 import ./risks { Risk }
-import ./schedule { Order, Schedule, leaves_a_way_through_winter }
+import ./schedule { Order, Schedule, is_safe_stop }
 import ./stock { Stock }
 
 pub fn advise(edit page: Page, stock: Stock) {
@@ -121,7 +121,7 @@ pub fn show_chain(edit page: Page, chain: Chain) {
 }
 
 pub fn show_schedule(edit page: Page, schedule: Schedule) {
-  proved require leaves_a_way_through_winter(schedule)
+  proved require is_safe_stop(schedule.outcome())
 
   dated = List.filled_by(schedule.orders.size, at => {
     (chronicle.date(schedule.colonies[at]), schedule.orders[at])

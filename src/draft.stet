@@ -80,6 +80,7 @@ fn Draft.has_made(self, goal: Goal) -> Bool { @orders.any(order => order.makes(g
 
 // Only a thaw can give idle workers something new to do.
 fn Draft.is_stuck(self) -> Bool {
+  if @goal is :spring { return false }
   @colony.free_workers() > 0 and @colony.season() != :winter and not @has_made(@goal)
 }
 

@@ -1,6 +1,6 @@
 import ./colony { Season }
 import ./goods { Kind }
-import ./samples { colony_in, gentle, shipped, stock_of }
+import ./samples { colony_in, gentle, hilly, shipped, stock_of }
 
 const forge = Item.tool(:forge)
 const timber = Item.material(:timber)
@@ -15,7 +15,7 @@ fn three_settlers(season: Season, stores: [(Size, Material)] = []) -> Colony {
 }
 
 fn drafted(colony: Colony, tactics: Tactics, max_effort: Int = 1_000_000) -> Text? {
-  book = gentle.recipes()
+  book = colony.stock.planet.recipes()
   var draft = Draft(colony, :item(tactics.projects[0]), book, tactics)
   if not draft.play(max_effort) { return none }
   draft.orders.map(order => order.title()).join(", ")
@@ -59,4 +59,11 @@ test "a draft gives up on a famine, on what it can't make, and when its effort i
   expect drafted(three_settlers(:winter), plain(timber)) is none
   expect drafted(three_settlers(:spring), plain(:material(:reeds))) is none
   expect drafted(three_settlers(:spring), plain(:tool(:kiln)), max_effort: 10) is none
+}
+
+test "a draft gives up once melting is an essential's only hope" {
+  left = each(1, 2)
+  tools = essentials[..4].map(model => shipped(model, if model == :iron_spade { left } else { 20 }))
+  colony = Colony(stock_of(hilly, tools, [(6, :food)]), 3)
+  expect (drafted(colony, plain(:material(:stone))) is none) == (left == 1)
 }

@@ -1015,11 +1015,27 @@ fn audit_schedule(take game: Game, asked: Str) -> Text? {
     doubts = adviser.endangered(start.stock)
     expect adviser.endangered(audit.ledger.stock()).all(item => doubts.has(item))
     expect not has_to_melt(audit.ledger.stock())
+    if audit.ledger.age % 4 == 2 { audit.see_winter_out() }
   }
 
   name = if has_won { "victory" } else { asked }
   expect lines[0] == "{name}: {jobs.with_noun("job")} in {rows.size.with_noun("season")}."
   lines[0]
+}
+
+// Types the orders that she finds for the autumn and the winter, but doesn't show.
+fn Audit.see_winter_out(edit self) {
+  sequel = scheduler.find(@game.colony(), :spring) else panic("she has a way through the winter")
+  @transcript.clear()
+  for order in sequel.orders {
+    match order {
+      :job(recipe) => @work(recipe, 1)
+      :end => @end()
+    }
+  }
+
+  expect not @transcript.contains(can_undo) and not @transcript.contains(ask_again)
+  expect @transcript.contains("VICTORY") or @transcript.contains(", spring: ")
 }
 
 fn has_to_melt(stock: Stock) -> Bool { only_by_melting(stock).any(item => forge_first.has(item)) }
@@ -1042,7 +1058,7 @@ test "with the suggested cargo, every planet has both schedules, in 20 seasons a
 }
 
 // Types plan's chain, with each job as early as it can be done. Returns the game that this leads
-// to, or none if it breaks one of the rules for a schedule.
+// to, or none if it breaks one of the rules for a schedule, or leaves a winter that isn't easy.
 fn typed_plan(take game: Game, item: Item) -> Game? {
   doubts = adviser.endangered(game.colony().stock)
   text = game.reply("plan {item.title()}")
@@ -1066,7 +1082,25 @@ fn typed_plan(take game: Game, item: Item) -> Game? {
   }
 
   if has_to_melt(game.colony().stock) { return none }
+  if game.colony().season() == :autumn and not has_easy_winter(game) { return none }
   if adviser.endangered(game.colony().stock).all(other => doubts.has(other)) { game } else { none }
+}
+
+// Whether tilling, chopping and sawing get an autumn's colony to spring, with nothing to warn of.
+fn has_easy_winter(take game: Game) -> Bool {
+  for (material, share) in [(Material.food, 4), (:planks, 1)] {
+    while game.colony().stock.amount(material) < share * game.colony().settlers {
+      has_timber = game.colony().stock.has(:material(:timber))
+      job = if material == :food { "till" } else if has_timber { "saw planks" } else { "chop" }
+      report = game.reply(job)
+      if game.is_over() { return true }
+      if not report.starts_with("Made") or report.contains(can_undo) { return false }
+    }
+
+    if unwrapped(game.reply("end")).contains(ask_again) { return false }
+  }
+
+  game.is_over() or not has_to_melt(game.colony().stock)
 }
 
 // Asks a struggling colony for a schedule, partway through a season. Returns what kind it got.
@@ -1394,4 +1428,21 @@ test "a schedule for the forge doesn't leave an autumn that's too late to farm" 
   expect game.is_over()
     or game.colony().season() != :autumn
     or audit_schedule(game, "food") is not none
+}
+
+test "a summer's schedule leaves a way through the winter, and is plan's chain if that's easy" {
+  set_time_limit(240s)
+  var shown = 0, withheld = 0
+  for seed in 0..12 {
+    var stock = lean_stock(seed, essentials[..4])
+    stock.add(12, :food)
+    var game = settled(colony_in(:summer, stock, 6))
+    planned = typed_plan(game, :material(:timber))
+    if audit_schedule(game, "timber") is none { withheld += 1 } else { shown += 1 }
+
+    _ = game.reply("schedule timber, follow")
+    expect planned is not some(typed) or game.phase == typed.phase
+  }
+
+  expect shown > 0 and withheld > 0
 }

@@ -6,12 +6,14 @@ import ./goods { Item, essentials }
 import ./reach { Reach }
 import ./recipes { Recipe }
 
-pub type Goal = item(Item) | victory
+// The player can't ask for `spring`, which is the adviser's own test that a winter can be seen out.
+pub type Goal = item(Item) | victory | spring
 
 pub fn Goal.title(self) -> Text {
   match self {
     :item(item) => item.title()
     :victory => "victory"
+    :spring => "spring"
   }
 }
 
@@ -62,13 +64,14 @@ pub type Schedule {
   claim every at in 1..@orders.size { @colonies[at].fate() is none }
   claim match @goal {
     :victory => @colonies[@orders.size].fate() is some(:renewed(_))
-    :item(_) => @colonies[@orders.size].fate() is none
+    :item(_) | :spring => @colonies[@orders.size].fate() is none
   }
 
 // Takes orders until they win or complete the goal, and leaves the rest. Returns none if they run
 // out first, if the colony has to melt a tool, or if an order would, or be refused or warned of.
 pub fn Schedule.rehearse(start: Colony, goal: Goal, orders: [Order]) -> Schedule? {
   claim if result is some(schedule) { schedule.colonies[0] == start }
+  claim if result is some(schedule) and goal is :spring { schedule.sees_winter_out() }
 
   // One that doesn't win makes what was asked for, and sees out its season, and autumn's winter.
   claim if result is some(schedule) and schedule.goal is :item(item) {
@@ -113,13 +116,14 @@ pub fn Schedule.rehearse(start: Colony, goal: Goal, orders: [Order]) -> Schedule
 
 pub fn Schedule.outcome(self) -> read Colony { @colonies[@orders.size] }
 
-// If a schedule stops as autumn begins, some other one goes on from there to spring or to victory.
-pub spec fn leaves_a_way_through_winter(schedule: Schedule) -> Bool {
-  last = schedule.outcome()
-  schedule.goal is :victory or last.age % 4 != 2 or any sequel: Schedule {
-    sequel.colonies[0] == last and (sequel.goal is :victory or sequel.outcome().age >= last.age + 2)
-  }
+// A game may only be left in autumn if some schedule goes on from there, to spring or to victory.
+pub spec fn is_safe_stop(colony: Colony) -> Bool {
+  colony.age % 4 != 2
+    or colony.fate() is some(:renewed(_))
+    or any sequel: Schedule { sequel.colonies[0] == colony and sequel.sees_winter_out() }
 }
+
+pub spec fn Schedule.sees_winter_out(self) -> Bool { @goal is :victory or @outcome().age % 4 == 0 }
 
 // Returns what's left after the first order, if anything is.
 pub fn Schedule.rest(take self) -> Schedule? {
@@ -147,5 +151,9 @@ pub fn carry_out(before: Colony, order: Order) -> Colony? {
 
 // An item's schedule never stops as winter begins, when it would be too late to farm.
 pub fn is_complete(goal: Goal, done: [Order], after: Colony) -> Bool {
-  done.last() == :end and after.season() != :winter and done.any(order => order.makes(goal))
+  done.last() == :end and match goal {
+    :item(_) => after.season() != :winter and done.any(order => order.makes(goal))
+    :spring => after.season() == :spring
+    :victory => false
+  }
 }

@@ -7,10 +7,11 @@ import ./draft { Draft, search_effort }
 import ./goods { Item, Model, essentials }
 import ./reach { Reach }
 import ./recipes { Recipe }
-import ./schedule { Goal, Order, Schedule, carry_out }
+import ./schedule { Goal, Order, Schedule, carry_out, is_safe_stop }
 import ./tactics { Tactics }
 
-// This takes about a quarter of a second, and a reply has to come within two.
+// This takes about a quarter of a second, and a reply has to come within two. The searches for a
+// way through the winter can add up to as much again.
 const max_effort = 1_500_000
 
 // The shortest draft of a batch is tried first, so that a schedule has few needless jobs.
@@ -18,8 +19,18 @@ const batch_size = 60
 const max_batches = 200
 
 pub fn find(colony: Colony, goal: Goal) -> Schedule? {
+  claim if result is some(schedule) {
+    schedule.colonies[0] == colony and is_safe_stop(schedule.outcome())
+  }
+
   if not Reach(colony.stock).might_win_without_melting() { return none }
-  by_plan(colony, goal) else by_drafts(colony, goal)
+
+  var search = Search(colony, goal)
+  if by_plan(colony, goal) is some(schedule) and search.can_stop_at(schedule.outcome()) {
+    return schedule
+  }
+
+  search.run()
 }
 
 fn by_plan(colony: Colony, goal: Goal) -> Schedule? {
@@ -47,35 +58,46 @@ fn earliest_orders(take colony: Colony, chain: Chain) -> List<Order> {
   orders + [:end, :end]
 }
 
-fn by_drafts(colony: Colony, goal: Goal) -> Schedule? {
-  var search = Search(colony, goal)
-  for batch in 0..max_batches {
-    drafts = search.draft_batch(batch)
-    if search.first_safe(drafts) is some(schedule) { return schedule }
-    if search.effort_left <= 0 { break }
-  }
-
-  none
-}
-
 type Search {
   colony: Colony,
   goal: Goal,
   book: List<Recipe>,
   to_keep: List<Model>,  // the essentials that have a chain now
   effort_left: Int,
+  winter_effort: Int = 0,  // for the next search for a way through the winter
   tried: Set<List<Order>> = Set(),
 }
 
 fn Search.new(colony: Colony, goal: Goal) -> Search {
+  // Every job looks through all the tools, so a hoard of them makes each unit of effort slower.
+  effort = max_effort / (1 + colony.stock.tools.size / 50)
   Search {
     colony,
     goal,
     book: Reach(colony.stock).book(),
     to_keep: essentials.filter(model => has_chain(colony.stock, model)),
-    // Every job looks through all the tools, so a hoard of them makes each unit of effort slower.
-    effort_left: max_effort / (1 + colony.stock.tools.size / 50),
+    effort_left: effort,
+    winter_effort: effort / 2,
   }
+}
+
+fn Search.run(edit self) -> Schedule? {
+  claim @colony == old @colony and @goal == old @goal
+  claim if result is some(schedule) { is_answer(schedule, @colony, @goal) }
+
+  for batch in 0..max_batches {
+    drafts = @draft_batch(batch)
+    if @first_safe(drafts) is some(schedule) { return schedule }
+    if @effort_left <= 0 { break }
+  }
+
+  none
+}
+
+spec fn is_answer(schedule: Schedule, colony: Colony, goal: Goal) -> Bool {
+  schedule.colonies[0] == colony
+    and is_safe_stop(schedule.outcome())
+    and (goal is not :spring or schedule.sees_winter_out())
 }
 
 // Returns the drafts that reach the goal, beginning with the shortest. Those that win come last,
@@ -94,12 +116,18 @@ fn Search.draft_batch(edit self, batch: Size) -> List<Draft> {
 }
 
 fn Search.first_safe(edit self, drafts: [Draft]) -> Schedule? {
+  claim @colony == old @colony and @goal == old @goal
+  claim if result is some(schedule) { is_answer(schedule, @colony, @goal) }
+
   for draft in drafts {
     if not @tried.add(draft.orders) { continue }
 
-    // Most unsafe drafts leave a new doubt, which is far quicker to find than by rehearsing them.
-    if draft.is_victory() or @to_keep.all(model => has_chain(draft.colony.stock, model)) {
-      if Schedule.rehearse(@colony, @goal, draft.orders) is some(schedule) { return schedule }
+    if @looks_safe(draft) {
+      if Schedule.rehearse(@colony, @goal, draft.orders) is some(schedule)
+          and @can_stop_at(schedule.outcome()) {
+        return schedule
+      }
+
       @effort_left -= (draft.colony.age - @colony.age) * essentials.size * search_effort
     }
 
@@ -108,4 +136,32 @@ fn Search.first_safe(edit self, drafts: [Draft]) -> Schedule? {
   }
 
   none
+}
+
+// Most unsafe drafts leave a new doubt or a deadly winter, which can be found without a rehearsal.
+fn Search.looks_safe(edit self, draft: Draft) -> Bool {
+  if draft.is_victory() { return true }
+  @to_keep.all(model => has_chain(draft.colony.stock, model)) and @can_stop_at(draft.colony)
+}
+
+// By autumn it may be too late to provide for the winter, so she has to find a schedule that does.
+fn Search.can_stop_at(edit self, colony: Colony) -> Bool {
+  claim @colony == old @colony and @goal == old @goal
+  claim if result { is_safe_stop(colony) }
+
+  if colony.season() != :autumn or colony.fate() is some(:renewed(_)) { return true }
+
+  var sequel = Search {
+    colony,
+    goal: :spring,
+    book: copy @book,
+    to_keep: copy @to_keep,
+    effort_left: @winter_effort,
+  }
+
+  if sequel.run() is not none { return true }
+
+  // The schedules that she'd most like to show come first, so they get the longest searches.
+  @winter_effort = max(@winter_effort / 2, search_effort)
+  false
 }

@@ -1,5 +1,5 @@
 import ./colony { Season }
-import ./goods { Material }
+import ./goods { Material, Wear }
 import ./hold { Cargo, Hold }
 import ./planet { Planet }
 import ./samples { colony_in, gentle, hilly, lean_stock, made, shipped, stock_of }
@@ -75,14 +75,50 @@ test "it doesn't leave melting as the only hope for an essential that was in dou
   expect found(colony, :item(:material(:fuel))) == "wooden spade, end, cut peat, end"
 }
 
-test "it spends no effort on drafts that leave melting as the only hope" {
+test "it doesn't make an iron hammer by autumn, if the roofs would then take the last planks" {
   colony = lean_winter(2758, essentials[..1], 76, 2)
-  expect found(colony, :item(:tool(:iron_hammer)))
-    == "fell, saw planks, end, dig clay, fire bricks, furnace, end, sluice sand, smelt iron, iron hammer, end"
+  hammer = Goal.item(:tool(:iron_hammer))
+  seasons: List<List<Order>> = [
+    [:job(:fell), :job(:saw_planks), :end],
+    [:job(:dig_clay), :job(:fire_bricks), :job(:furnace), :end],
+    [:job(:sluice_sand), :job(:smelt_iron), :job(:iron_hammer), :end],
+  ]
+  expect Schedule.rehearse(colony, hammer, seasons.join([])) is not none
+  expect found(colony, hammer) is none
 }
 
 test "a colony that has to melt a tool gets no schedule, even for what takes no melting" {
   tools = [shipped(:iron_axe, 10), shipped(:iron_hammer, 14), shipped(:iron_saw, 8)]
   colony = Colony(stock_of(hilly, tools), 3)
   expect found(colony, each(timber, :item(:material(:iron)), forge, :victory)) is none
+}
+
+// Two settlers have this season's food, and a spade and a saw with this much wear left.
+fn summer_colony(spade: Wear, saw: Wear, stores: [(Size, Material)] = []) -> Colony {
+  tools = [shipped(:iron_axe, 9), shipped(:iron_spade, spade), shipped(:iron_saw, saw)]
+  colony_in(:summer, stock_of(gentle, tools, [(4, :food)] + stores), 2)
+}
+
+test "plan's chain can stop as autumn begins, and the orders for the winter aren't shown" {
+  expect found(summer_colony(9, 9), timber) == "chop, end"
+}
+
+test "it provides for the winter in summer, if plan's chain would leave that too late" {
+  // Autumn and winter take 8 food, and the spade can only grow 7.
+  colony = summer_colony(1, 9)
+  expect by_plan(colony, timber) is not none
+  schedule = find(colony, timber) else panic("there's a way")
+  expect schedule.orders is [:job(:chop | :fell), :job(:wooden_spade), :end]
+}
+
+test "it shows nothing in a summer when the roofs are sure to cost lives or the bellows" {
+  (planks, is_shown) = each((1, false), (2, true))
+  colony = summer_colony(9, 1, [(planks, :planks)])
+  expect by_plan(colony, timber) is not none
+  expect (find(colony, timber) is not none) == is_shown
+}
+
+test "a win in autumn counts as a way through the winter" {
+  // The saw can't make 40 planks for the roofs.
+  expect found(almost_renewed(:summer, 80, 40), timber) == "chop, end"
 }

@@ -49,6 +49,7 @@ fn draw_projects(edit rng: Rng, goal: Goal, book: [Recipe]) -> List<Item> {
     // Sometimes the only safe way to make an item is to go on and win.
     :item(item) => if rng.chance(0.5) { [item] } else { [item] + renewal }
     :victory => renewal
+    :spring => if rng.chance(0.75) { [] } else { renewal }
   }
 
   // A spare, usually a tool, may have to be made well before it's needed.
