@@ -33,8 +33,15 @@ pub fn judge(stock: Stock, item: Item) -> Verdict {
   }
 }
 
+// This is asked after every job. A search is slowest when it fails, so unlike `judge`, it begins
+// with the one that may use the ship's tools.
 pub fn has_chain(stock: Stock, model: Model) -> Bool {
-  judge(stock, :tool(model)) is :replaceable(_) | :within_reach(_)
+  claim if judge(stock, :tool(model)) returns verdict {
+    result == (verdict is :replaceable(_) | :within_reach(_))
+  }
+
+  goals = [Item.tool(model)]
+  (find_chain(stock, Reach(stock), goals) else home_chain(stock, goals)) is not none
 }
 
 // No essential has lost its chain, or its last hope of being made without melting.
@@ -62,9 +69,11 @@ pub fn harm(before: Stock, after: Stock) -> Harm? {
     }
   }
 
-  :in_doubt(
-    try essentials.last_where(model => not has_chain(after, model) and has_chain(before, model))
-  )
+  for model in reverse essentials {
+    if not has_chain(after, model) and has_chain(before, model) { return :in_doubt(model) }
+  }
+
+  none
 }
 
 // Returns the essentials that the adviser knows no way to make.

@@ -22,12 +22,19 @@ pub fn propose(reach: Reach, goals: [Item]) -> List<Recipe>? {
 // ones begin by making spares.
 fn search(reach: Reach, goals: [Item], thrift: Thrift) -> List<Recipe>? {
   book = reach.book()
-  var waiting = Deque<List<Recipe>>()
+
+  // Each attempt picks up from an earlier one's spares, so that those needn't be made again.
+  var prepared = Map<List<Recipe>, Attempt>(), waiting = Deque<List<Recipe>>()
   waiting.push_back([])
   for _ in 0..max_attempts {
     spares = try waiting.pop_front()
     var attempt = Attempt { book, thrift, stock: reach.stock }
-    if not attempt.do_all(spares) { continue }
+    if spares.last() is some(spare) {
+      attempt = copy prepared[spares[..spares.size - 1]]
+      if not attempt.do_job(spare) { continue }
+    }
+
+    prepared[spares] = attempt
     if attempt.make_all(goals) { return attempt.jobs }
 
     for recipe in book {
@@ -55,14 +62,6 @@ type Attempt {
   // The jobs that are waiting for their supplies. One of them can't help to supply itself.
   pending: List<Recipe> = [],
   ran_short: List<Kind> = [],
-}
-
-fn Attempt.do_all(edit self, recipes: [Recipe]) -> Bool {
-  for recipe in recipes {
-    if not @do_job(recipe) { return false }
-  }
-
-  true
 }
 
 fn Attempt.make_all(edit self, goals: [Item]) -> Bool {

@@ -128,7 +128,7 @@ fn Search.first_safe(edit self, drafts: [Draft]) -> Schedule? {
         return schedule
       }
 
-      @effort_left -= (draft.colony.age - @colony.age) * essentials.size * search_effort
+      @effort_left -= @rehearsal_effort(draft)
     }
 
     @effort_left -= search_effort
@@ -136,6 +136,12 @@ fn Search.first_safe(edit self, drafts: [Draft]) -> Schedule? {
   }
 
   none
+}
+
+// A rehearsal judges the essentials after each order, which is slow for those that are in doubt.
+fn Search.rehearsal_effort(self, draft: Draft) -> Int {
+  (seasons, doubts) = (draft.colony.age - @colony.age, essentials.size - @to_keep.size)
+  (seasons * essentials.size + draft.orders.size * doubts) * search_effort
 }
 
 // Most unsafe drafts leave a new doubt or a deadly winter, which can be found without a rehearsal.
