@@ -1446,3 +1446,16 @@ test "a summer's schedule leaves a way through the winter, and is plan's chain i
 
   expect shown > 0 and withheld > 0
 }
+
+test "advise says why a breakage would leave melting as the only hope" {
+  var game = played(8, ["suggest, land"])
+  expect game.reply("advise").ends_with("""
+    If the ship's spade (16 left) broke now,
+      she would know no way to make: ore, iron, iron axe, iron spade, iron hammer,
+      iron saw, forge
+      Why: 'mine hematite' needs spade**; 'iron spade' needs hearth***; 'forge'
+      needs 2 iron; 'smelt iron' needs 2 ore.
+    [Year 1, spring: 5 workers free]
+
+    """)
+}
