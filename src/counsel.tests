@@ -1,7 +1,8 @@
 import ./goods { Kind, items }
+import ./optimist { only_by_melting }
 import ./planet { Planet }
 import ./reader { printed_jobs, unwrapped }
-import ./samples { Sample, gentle, harsh, lean_stock, made, shipped, stock_of, worn }
+import ./samples { Sample, gentle, harsh, hilly, lean_stock, made, shipped, stock_of, worn }
 import ./stock { Tool }
 
 fn plan_text(stock: Stock, item: Item) -> Text {
@@ -73,6 +74,36 @@ test "a breakage's explanation leads to the broken tool, by jobs that the breaka
         )
     }
   }
+}
+
+test "a paragraph with no loss ends with a reason just if melting would be an item's only hope" {
+  set_time_limit(120s)
+  var reasons = 0
+  for seed in 0..200 {
+    stock = if seed % 4 == 0 {
+      stock_of(hilly, lean_stock(seed, essentials[..4]).tools)
+    } else {
+      lean_stock(seed)
+    }
+
+    paragraphs = advice_text(stock).split_text(" If the ").map(paragraph => copy paragraph)
+    for at, risk in risks.find(stock) {
+      if not risk.lost.is_empty() { continue }
+
+      (paragraph, hopes) = (paragraphs[at + 1], only_by_melting(risk.afterward.stock))
+      first = risk.in_doubt.first_where(item => hopes.has(item))
+      expect paragraph.contains("Why:") == (first is not none)
+      if first is none { continue }
+
+      links = read_links(paragraph)
+      expect paragraph.ends_with(".") and links[0].0.item() == first
+      expect links.any(((job, missing)) => is_supplied_by(risk.tool, job, missing))
+      expect links.all(((job, _)) => not job.is_melting())
+      reasons += 1
+    }
+  }
+
+  expect reasons >= 10
 }
 
 test "she names melting only to say why a breakage would lose what nothing else could make" {
