@@ -39,6 +39,8 @@ None.
   hammer, iron spade and iron axe. It says neither if it wins, or if an essential is lost afterward.
 - The adviser names a melting job only to say why a breakage would lose something that only melting
   could make.
+- A paragraph of `advise` that has no loss ends with a `Why:` for the first item in it whose only
+  hope would be melting, if there is one. She traces that as if melting didn't exist.
 - Each settler does one job a season, and what it makes can be used at once.
 - Each settler eats 2 food a season, and takes a plank at the end of each winter. Half of those who
   go without die, rounded up. A winter that kills nobody adds a settler, if there are at least two.

@@ -51,6 +51,12 @@ fn explain(edit page: Page, stock: Stock, risk: Risk) {
   if not risk.in_doubt.is_empty() {
     page.comma_rows(titles(risk.in_doubt), "  she would know no way to make:")
   }
+
+  if risk.lost.is_empty() {
+    first =
+      risk.in_doubt.first_where(item => risk.afterward.is_lost_without_melting(item)) else return
+    why_lost(edit page, risk.afterward, first, leads: Reach(stock).advisable)
+  }
 }
 
 fn at_stake(risk: Risk) -> Text { "{tool_name(risk.tool)} ({risk.tool.left} left)" }

@@ -10,7 +10,7 @@ import ./stock { Lack, Stock, Use, is_job, is_kept }
 pub type Reach {
   pub readonly stock: Stock,
   pub readonly open: List<Recipe>,
-  advisable: List<Recipe>,
+  pub readonly advisable: List<Recipe>,
 }
   claim every recipe: Recipe {
     if might_run(@stock, @open, recipe) { @open.has(recipe) }
@@ -105,13 +105,17 @@ pub data Obstacle { recipe: Recipe, lack: Lack }
 //
 // Where there's a choice of recipes, it takes the first of `leads`. So if those are what was open
 // before a breakage, the trail leads back to the tool that broke.
+//
+// An item whose only hope is melting is traced as if melting didn't exist.
 pub fn Reach.trace(self, item: Item, leads: [Recipe] = []) -> List<Obstacle> {
-  require @is_lost(item)
+  require @is_lost_without_melting(item)
 
+  open = if @is_lost(item) { @open } else { @advisable }
   book = leads + @stock.planet.recipes()
   var trail = List<Obstacle>(), makers = book.filter(recipe => recipe.item() == item)
   while makers is [recipe, ..] and not trail.any(earlier => earlier.recipe == recipe) {
-    lack = @lasting_lack(recipe) else panic("a recipe that's out of reach lacks something")
+    lack =
+      lasting_lack(@stock, open, recipe) else panic("a recipe that's out of reach lacks something")
     trail.push(Obstacle { recipe, lack })
     makers = book.filter(maker => lack.is_met_by(maker))
   }
@@ -119,8 +123,8 @@ pub fn Reach.trace(self, item: Item, leads: [Recipe] = []) -> List<Obstacle> {
   trail
 }
 
-fn Reach.lasting_lack(self, recipe: Recipe) -> Lack? {
-  @stock.lacks(recipe).last_where(lack => not @open.any(maker => lack.is_met_by(maker)))
+fn lasting_lack(stock: Stock, open: [Recipe], recipe: Recipe) -> Lack? {
+  stock.lacks(recipe).last_where(lack => not open.any(maker => lack.is_met_by(maker)))
 }
 
 // Whether all that's in a later stock was there at the start, or comes from an open recipe.
