@@ -1459,3 +1459,23 @@ test "advise says why a breakage would leave melting as the only hope" {
 
     """)
 }
+
+test "a reason names the wear that my hammer lacks, unless that hammer is supposed broken" {
+  var game = played(5, [
+    "{four_tools}, pack 8 food, land",
+    "mine hematite 4, end, mine hematite 4",
+    "end, mine hematite 4",
+    "mine hematite, end, mine hematite",
+  ])
+  why = "\n  Why: 'forge' needs hammer** with 2 wear left; 'copper hammer' needs 2 copper.\n"
+  expect game.reply("plan forge").contains(why)
+
+  advice = game.reply("advise")
+  expect advice.contains("Why: 'mine hematite' needs hammer**; 'copper hammer' needs 2 copper.")
+  expect advice.contains(
+    "Why: 'saw planks' needs saw**; 'copper saw' needs hammer** with 2 wear left;"
+  )
+
+  _ = game.reply("end")
+  expect game.reply("end").contains("The forge is lost.{why}")
+}
