@@ -126,8 +126,41 @@ test "she names melting only to say why a breakage would lose what nothing else 
   }
 }
 
+test "a reason names a job's wear just where the rack has a tool with enough stars" {
+  set_time_limit(120s)
+  var too_worn = 0
+  for seed in 0..200 {
+    stock = lean_stock(seed)
+    for item in items.filter(item => Reach(stock).is_lost(item)) {
+      too_worn += check_wear_named(unwrapped(plan_text(stock, item)), stock.tools)
+    }
+
+    paragraphs = advice_text(stock).split_text(" If the ").map(paragraph => copy paragraph)
+    for at, risk in risks.find(stock) {
+      too_worn += check_wear_named(paragraphs[at + 1], risk.afterward.stock.tools)
+    }
+  }
+
+  expect too_worn >= 10
+}
+
+// Returns how many of the reason's links name a wear.
+fn check_wear_named(text: Str, rack: [Tool]) -> Int {
+  if not text.contains("Why: '") { return 0 }
+
+  for (job, missing) in read_links(text) {
+    need = job.needs.first_where(need => missing.starts_with(graded(need))) else continue
+    is_held = rack.any(
+      tool => "{tool.model.kind}{"*".repeat(tool.model.quality)}".starts_with(graded(need))
+    )
+    expect missing == graded(need) + if is_held { " with {need.wear} wear left" } else { "" }
+  }
+
+  text.count("wear left")
+}
+
 fn is_supplied_by(tool: Tool, job: Recipe, missing: Str) -> Bool {
-  job.needs.any(need => graded(need) == missing and tool.serves(need))
+  job.needs.any(need => graded(need) == missing.cut_text(" with").0 and tool.serves(need))
     or (job.melts == tool.model and missing == "an {tool.model.title()}")
 }
 
