@@ -41,6 +41,8 @@ None.
   could make.
 - A paragraph of `advise` that has no loss ends with a `Why:` for the first item in it whose only
   hope would be melting, if there is one. She traces that as if melting didn't exist.
+- A `Why:` adds the job's wear just where I have a tool of that kind that's good enough but too
+  worn. In `advise`, the tool that's supposed broken doesn't count.
 - Each settler does one job a season, and what it makes can be used at once.
 - Each settler eats 2 food a season, and takes a plank at the end of each winter. Half of those who
   go without die, rounded up. A winter that kills nobody adds a settler, if there are at least two.

@@ -69,6 +69,8 @@ pub fn why_lost(edit page: Page, reach: Reach, item: Item, leads: [Recipe] = [])
       :site(resource) => resource.description
       :scrap(model) => "an {model.title()}"
       :material(input) => counted(input.count, input.material)
+      :tool(need) if reach.stock.tools.any(tool => tool.is_too_worn_for(need)) =>
+        "{graded(need)} with {need.wear} wear left"
       :tool(need) => graded(need)
     }
 

@@ -11,6 +11,10 @@ pub fn Tool.serves(self, need: Need) -> Bool {
   @model.kind == need.kind and @model.quality >= need.quality and @left >= need.wear
 }
 
+pub fn Tool.is_too_worn_for(self, need: Need) -> Bool {
+  @model.kind == need.kind and @model.quality >= need.quality and @left < need.wear
+}
+
 // One tool's part in a job. `tool` is how it was before. One that's melted gives all of its wear.
 pub data Use { tool: Tool, wear: Wear }
 
