@@ -1,6 +1,6 @@
 // Safe orders, season by season. The only way to get a Schedule is to try its orders on a copy of
 // the colony.
-import ./adviser { harm, is_harmless, judge }
+import ./adviser { harm, is_harmless }
 import ./colony { Colony, setback }
 import ./goods { Item, essentials }
 import ./reach { Reach }
@@ -68,7 +68,8 @@ pub type Schedule {
   }
 
 // Takes orders until they win or complete the goal, and leaves the rest. Returns none if they run
-// out first, if the colony has to melt a tool, or if an order would, or be refused or warned of.
+// out first, or if one of them would melt a tool, or be refused or warned of. There's none for a
+// colony that has to melt a tool, either.
 pub fn Schedule.rehearse(start: Colony, goal: Goal, orders: [Order]) -> Schedule? {
   claim if result is some(schedule) { schedule.colonies[0] == start }
   claim if result is some(schedule) and goal is :spring { schedule.sees_winter_out() }

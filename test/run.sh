@@ -58,6 +58,17 @@ echo 'pack axe, pack spade, pack hammer, pack saw, schedule victory' |
   timeout 2 "$PROGRAM" --seed 14 > missed
 grep -q '^The adviser finds no safe schedule for that.' missed
 
+# Her first choice for this forge would leave a famine. She finds another in time, and then has a
+# schedule that sees the winter out.
+timeout 2 "$PROGRAM" --seed 7 > wintered <<'END'
+suggest, land
+schedule fuel, follow 9
+schedule stone hammer, follow 9
+schedule forge, follow 9
+schedule food, follow 9
+END
+grep -q -e '^== Year 4, spring: 8 settlers' -e '^VICTORY' wintered
+
 # A huge order melts both of the ship's axes, and stops there.
 "$PROGRAM" --seed 6 > melted <<'END'
 pack 2 axes, pack spade, pack hammer, pack saw, pack 2 bricks, pack 3 planks, pack 2 fuel, land
