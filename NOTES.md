@@ -25,8 +25,8 @@ None.
 14. No chain or schedule that I'm shown has melting in it, even the chain that wins.
 15. While no essential is lost and the game goes on, no job takes away the adviser's chain for an
     essential without stopping to offer `undo`.
-16. No schedule leaves me at autumn's start with no way to keep everyone alive until spring, or until
-    I win.
+16. No schedule leaves me at autumn's start with no way to keep everyone alive until spring, or
+    until I win.
 
 ## Other rules
 - Workers choose their own tools: the ship's last, and otherwise the crudest that will do, and then
@@ -75,8 +75,8 @@ None.
 - She shows one that stops as autumn begins only if she has found further orders that see the winter
   out or win first, and that are as safe as a schedule's own. She doesn't show those, and may miss
   tight ones. Failing that, she shows another schedule, or none.
-- A schedule that wins on its way stops at the winning order, and is headed `victory`. Where she has a
-  choice, she prefers one that just makes the item.
+- A schedule that wins on its way stops at the winning order, and is headed `victory`. Where she has
+  a choice, she prefers one that just makes the item.
 - If `plan`'s chain meets those rules, with its jobs in order and each as early as possible, that's
   the schedule. The same colony always gets the same one, in whatever order it was packed.
 - `schedule` gives `plan`'s reply for a lost item. When an essential is lost, or melting is its only
