@@ -184,6 +184,7 @@ fn wear_tools(edit tools: List<Tool>, recipe: Recipe) -> List<Use> {
       }
     }
 
+    // The uses so far account for every change to the rack.
     invariant every tool: Tool {
       copies(tools, tool) == copies(old tools, tool) + turnover(used, tool)
     }
