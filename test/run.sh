@@ -23,10 +23,12 @@ quarry 4, end
 quarry 4, end
 saw bricks 4, end
 advise, saw bricks 4
+saw bricks
 end
 end
 END
 grep -q "^If the ship's saw (4 left) broke now" lost
+grep -q "^Now the adviser sees no way to make a new forge." lost
 grep -q "saw BREAKS!" lost
 grep -q '^DEFEAT after 4 seasons. No new forge' lost
 
