@@ -4,6 +4,13 @@ import ./colony { Season }
 import ./goods { Item, Material, items }
 import ./ledger { Ledger }
 import ./optimist { only_by_melting }
+import ./play/cargoes {
+  four_tools, nearly_won, sawless_landing, six_settlers, stocked_landing, two_saws,
+}
+import ./play/phrases {
+  ask_again, can_undo, doubt_warning, idle_winter, melting_warning, no_schedule, none_found, roofs,
+  skipped,
+}
 import ./reader { printed_jobs, unwrapped }
 import ./samples {
   colony_in, every_planet, gentle, harsh, hilly, lean_stock, made, shipped, stock_of, worn,
@@ -11,21 +18,50 @@ import ./samples {
 import ./schedule { Order }
 import ./steward
 import ./stock { Stock }
-import ./stock
+
+// A game, as the tests play it. Those in other files can't see inside a Game, or add methods to it.
+pub type Session { game: Game }
 
 // A game on the seed's planet, after these lines.
-fn played(seed: u64, lines: [Str]) -> Game {
+pub fn played(seed: u64, lines: [Str]) -> Session {
   var page = Page()
   var game = Game.start(edit page, seed)
   for line in lines { game.answer(edit page, line) }
-  game
+  Session { game }
+}
+
+pub fn in_orbit(planet: Planet) -> Session {
+  Session { game: Game { phase: :packing(Hold(planet)) } }
+}
+
+pub fn settled(colony: Colony) -> Session {
+  Session { game: Game { phase: :settling(Turn { colony }) } }
 }
 
 // Plays these lines on planet 1, and returns the reply to the last.
-fn reply(lines: [Str]) -> Text {
+pub fn reply(lines: [Str]) -> Text {
   var game = played(1, lines[..lines.size - 1])
   game.reply(lines[lines.size - 1])
 }
+
+pub fn Session.reply(edit self, line: Str) -> Text {
+  var page = Page()
+  @game.answer(edit page, line)
+  page.text
+}
+
+pub fn Session.is_over(self) -> Bool { @game.is_over() }
+
+pub fn Session.colony(self) -> Colony { @game.colony() }
+
+pub fn Session.schedule(self) -> Schedule? { @game.schedule }
+
+pub fn Session.rows_followed(self) -> Size { @game.rows_followed }
+
+pub fn Session.is_same_as(self, other: Session) -> Bool { @game == other.game }
+
+// Compares the hold, or else the colony, the jobs that can be undone and any warning from `end`.
+pub fn Session.has_phase_of(self, other: Session) -> Bool { @game.phase == other.game.phase }
 
 test "cargo can be packed and unpacked" {
   expect reply(["pack 2 saws, pack food 3", "unpack saw"])
@@ -202,18 +238,10 @@ fn check_straying(seed: u64, followed: u8, moves: [Move]) {
   }
 }
 
-fn Game.reply(edit self, line: Str) -> Text {
-  var page = Page()
-  @answer(edit page, line)
-  page.text
-}
-
-fn settled(colony: Colony) -> Game { Game { phase: :settling(Turn { colony }) } }
-
 test "each planet's victory shows a chain that remakes all five without the ship's tools" {
   set_time_limit(240s)
   for planet in every_planet() {
-    var colony = Hold.suggested(planet).land(), game = Game { phase: :packing(Hold(planet)) }
+    var colony = Hold.suggested(planet).land(), game = in_orbit(planet)
     var text = game.reply("suggest, land")
     for order in steward.play(edit colony) {
       text = game.reply(order)
@@ -322,8 +350,7 @@ test "a defeat says what was lost and why, or that nobody is left" {
 }
 
 test "the adviser finds a chain that needs a stone hammer partway through" {
-  var page = Page()
-  var game = Game.start(edit page, 31260)
+  var game = played(31260, [])
   _ = game.reply("pack axe, pack hammer, pack saw, pack fuel, pack 16 food, land")
   _ = game.reply("chop, saw planks, hunt 2, end")
   _ = game.reply("hide bellows, wooden spade, quarry, saw bricks, end")
@@ -372,17 +399,11 @@ test "a colony that can still build forges is defeated if another essential is l
   expect game.reply("end").contains("DEFEAT after 1 season. No new iron saw")
 }
 
-// With no saw, the planks in the cargo are all that there are.
-fn sawless_landing(cargo: Str) -> Text { "pack axe, pack spade, pack hammer, {cargo}, land" }
-
-fn sawless_winter(seed: u64, cargo: Str) -> Game {
+fn sawless_winter(seed: u64, cargo: Str) -> Session {
   played(seed, [sawless_landing(cargo), "end, end, end"])
 }
 
-const roofs = "The roofs would take planks that you can't spare:"
-const ask_again = "Type 'end' again if it has to be."
 const forge_warning = "{roofs} no new forge could ever be made. {ask_again}"
-const idle_winter = "[Year 1, winter: 4 workers free]"
 
 test "an end whose roofs would lose the game stops its line, and has to be typed again" {
   var game = sawless_winter(11, "pack 4 food, pack 3 planks")
@@ -469,7 +490,7 @@ test "end doesn't ask when the roofs leave just enough planks" {
 // start of a season, when it's too late for `undo`. `told_of_loss_at` is how many of the season's
 // jobs had been done when the landing or a job warned of a loss that hasn't been undone.
 type Audit {
-  game: Game,
+  game: Session,
   ledger: Ledger,
   past: List<Ledger> = [],
   is_warned: Bool = false,
@@ -748,12 +769,6 @@ test "the audited years come to each kind of warning" {
   expect events.filter(event => not transcripts.any(text => text.contains(event))) == []
 }
 
-const two_saws = "pack axe, pack spade, pack hammer, pack 2 saws"
-const stocked_landing = "{two_saws}, pack 6 food, pack 2 planks, land"
-const six_settlers = "pack axe, pack spade, pack hammer, pack saw, pack 2 settlers, pack 6 food"
-const none_found = "The adviser finds no safe schedule for that."
-const skipped = "The rest of that line was skipped."
-
 test "in orbit, a schedule lays out plan's chain for the colony that would land" {
   expect reply(["{two_saws}, pack 6 food", "schedule bellows"]) == """
     bellows: 6 jobs in 2 seasons.
@@ -843,21 +858,6 @@ test "there's no safe schedule in a winter without food, and end's warning still
   expect game.reply("end").contains("The kingdom buries its dead: 2 of hunger.")
 }
 
-// It's the second winter, nobody is free, and the makings of a forge are in store.
-fn nearly_won() -> Game {
-  played(1, [
-    "{two_saws}, pack settler, pack 4 food, land",
-    "fell, quarry 2, stone hammer, stone axe, end",
-    "wooden spade, cut reeds 4, end",
-    "saw planks 2, reed bellows, plough, saw bricks, end",
-    "chop, saw planks 2, quarry, saw bricks, end",
-    "furnace, plough 2, cut peat 2, sluice sand, end",
-    "till 2, quarry 2, fell, smelt iron, end",
-    "plough, saw bricks 2, wooden spade, sluice sand, cut peat, end",
-    "saw planks 3, smelt iron, reed bellows, cut peat",
-  ])
-}
-
 test "a chain that wins on its way is cut short, and headed victory" {
   var game = nearly_won()
   expect game.reply("schedule saw") == """
@@ -868,8 +868,6 @@ test "a chain that wins on its way is cut short, and headed victory" {
 
     """
 }
-
-const no_schedule = "There's no schedule to follow. Try 'schedule forge'."
 
 test "follow prints what typing each row would, until the schedule is finished" {
   var game = played(1, ["{two_saws}, pack 6 food", "schedule bellows"])
@@ -956,7 +954,7 @@ test "a victory says how many rows were followed, if any" {
 test "a defeat says nothing of the rows that were followed" {
   var game = played(11, [sawless_landing("pack 4 food, pack 3 planks"), "schedule timber, follow"])
   _ = game.reply("end, end, end")
-  expect game.reply("end").ends_with("believe them.\n") and game.rows_followed == 1
+  expect game.reply("end").ends_with("believe them.\n") and game.rows_followed() == 1
 }
 
 test "help explains schedule and follow" {
@@ -965,10 +963,10 @@ test "help explains schedule and follow" {
 
 // Asks for a schedule, types its orders one by one beside the plain model, and checks each of the
 // rules for a schedule. Then follows it. Returns its heading, or none if none was shown.
-fn audit_schedule(take game: Game, asked: Str) -> Text? {
+fn audit_schedule(take game: Session, asked: Str) -> Text? {
   (start, before) = (game.colony(), copy game)
   text = game.reply("schedule {asked}")
-  expect game.phase == before.phase
+  expect game.has_phase_of(before)
   if text.starts_with(none_found) or text.contains("LOST") { return none }
 
   expect not has_to_melt(start.stock)
@@ -1003,12 +1001,12 @@ fn audit_schedule(take game: Game, asked: Str) -> Text? {
     typed = without_prompts(audit.transcript)
     seasons = audit.ledger.age + 1
     credit =
-      " The adviser gave orders in {game.rows_followed + 1} of {seasons.with_noun("season")}."
+      " The adviser gave orders in {game.rows_followed() + 1} of {seasons.with_noun("season")}."
     expect without_prompts(game.reply("follow"))
       == typed + if audit.game.is_over() { credit } else { "" }
   }
 
-  expect game.phase == audit.game.phase and game.schedule is none
+  expect game.has_phase_of(audit.game) and game.schedule() is none
   has_won = audit.transcript.contains("VICTORY")
   if not has_won {
     expect last_age == audit.ledger.age - 1 and not game.is_over()
@@ -1059,7 +1057,7 @@ test "with the suggested cargo, every planet has both schedules, in 20 seasons a
 
 // Types plan's chain, with each job as early as it can be done. Returns the game that this leads
 // to, or none if it breaks one of the rules for a schedule, or leaves a winter that isn't easy.
-fn typed_plan(take game: Game, item: Item) -> Game? {
+fn typed_plan(take game: Session, item: Item) -> Session? {
   doubts = adviser.endangered(game.colony().stock)
   text = game.reply("plan {item.title()}")
   if text.contains("LOST") or text.contains("IN DOUBT") { return none }
@@ -1087,7 +1085,7 @@ fn typed_plan(take game: Game, item: Item) -> Game? {
 }
 
 // Whether tilling, chopping and sawing get an autumn's colony to spring, with nothing to warn of.
-fn has_easy_winter(take game: Game) -> Bool {
+fn has_easy_winter(take game: Session) -> Bool {
   for (material, share) in [(Material.food, 4), (:planks, 1)] {
     while game.colony().stock.amount(material) < share * game.colony().settlers {
       has_timber = game.colony().stock.has(:material(:timber))
@@ -1123,12 +1121,12 @@ fn audit_lean_schedule(seed: u64) -> Text {
 
   planned = typed_plan(game, item) else return kind
   _ = game.reply("schedule {item.title()}")
-  schedule = game.schedule else panic("plan's chain is safe")
+  schedule = game.schedule() else panic("plan's chain is safe")
   jobs = schedule.orders.filter(order => order != :end)
   chain = printed_jobs(game.reply("plan {item.title()}")).map(job => Order.job(job))
   expect jobs == chain[..jobs.size]
   _ = game.reply("follow 999")
-  expect game.phase == planned.phase
+  expect game.has_phase_of(planned)
   "{kind} by plan"
 }
 
@@ -1162,7 +1160,7 @@ test "a landing that has to be typed twice keeps a schedule" {
 }
 
 // On planet 6, this cargo has the makings of a furnace, and 4 fuel.
-fn melters(line: Str) -> Game {
+fn melters(line: Str) -> Session {
   cargo = "pack 2 bricks, pack 3 planks, pack 2 food, pack 2 fuel"
   played(6, ["pack 2 axes, pack spade, pack hammer, pack saw, {cargo}, land", line])
 }
@@ -1222,7 +1220,7 @@ test "a refused melting lists just what's missing, and costs nothing" {
   )
   var game = copy before
   expect unwrapped(game.reply(order)).starts_with("'{order}' needs {missing}{no_hearth}. [")
-  expect game == before
+  expect game.is_same_as(before)
 }
 
 test "nothing is melted in orbit" {
@@ -1269,7 +1267,7 @@ test "a hearth finishes the melting that breaks it" {
 }
 
 // The next job will break the only spade that could mine ore.
-fn last_spade() -> Game {
+fn last_spade() -> Session {
   tools = [
     shipped(:iron_spade, 1),
     shipped(:iron_axe, 1),
@@ -1308,17 +1306,6 @@ test "melting drops a schedule, unless it's refused" {
   (earlier, is_dropped) = each(("water bellows, furnace", true), ("water bellows", false))
   var game = melters("{earlier}, schedule timber, melt axe")
   expect game.reply("follow").starts_with(no_schedule) == is_dropped
-}
-
-const four_tools = "pack axe, pack spade, pack hammer, pack saw"
-const can_undo = "You can still 'undo'."
-
-fn melting_warning(name: Str) -> Text {
-  "Now no new {name} can be made without melting! {can_undo}"
-}
-
-fn doubt_warning(name: Str) -> Text {
-  "Now the adviser sees no way to make a new {name}. {can_undo}"
 }
 
 test "a job that leaves melting as the only hope stops its line, and can be undone" {
@@ -1441,7 +1428,7 @@ test "a summer's schedule leaves a way through the winter, and is plan's chain i
     if audit_schedule(game, "timber") is none { withheld += 1 } else { shown += 1 }
 
     _ = game.reply("schedule timber, follow")
-    expect planned is not some(typed) or game.phase == typed.phase
+    expect planned is not some(typed) or game.has_phase_of(typed)
   }
 
   expect shown > 0 and withheld > 0
