@@ -1,23 +1,21 @@
 import random
-import ./adviser { judge, renewal }
 import ./colony { Season }
 import ./goods { Item, Material, items }
 import ./ledger { Ledger }
-import ./optimist { only_by_melting }
+import ./play/audit { Audit, has_to_melt }
 import ./play/cargoes {
   four_tools, nearly_won, sawless_landing, six_settlers, stocked_landing, two_saws,
 }
 import ./play/phrases {
-  ask_again, can_undo, doubt_warning, idle_winter, melting_warning, no_schedule, none_found, roofs,
-  skipped,
+  ask_again, doubt_warning, idle_winter, melting_warning, no_schedule, none_found, roofs, skipped,
 }
+import ./play/schedule_audit { audit_schedule, typed_plan }
 import ./reader { printed_jobs, unwrapped }
 import ./samples {
   colony_in, every_planet, gentle, harsh, hilly, lean_stock, made, shipped, stock_of, worn,
 }
 import ./schedule { Order }
 import ./steward
-import ./stock { Stock }
 
 // A game, as the tests play it. Those in other files can't see inside a Game, or add methods to it.
 pub type Session { game: Game }
@@ -486,150 +484,6 @@ test "end doesn't ask when the roofs leave just enough planks" {
     """)
 }
 
-// A game, played beside the plain model. `given_up` is all that the adviser has called lost at the
-// start of a season, when it's too late for `undo`. `told_of_loss_at` is how many of the season's
-// jobs had been done when the landing or a job warned of a loss that hasn't been undone.
-type Audit {
-  game: Session,
-  ledger: Ledger,
-  past: List<Ledger> = [],
-  is_warned: Bool = false,
-  told_of_loss_at: Size? = none,
-  given_up: List<Item> = [],
-  transcript: Text = "",
-}
-
-// A colony that's stranded from the start stands for a landing that was warned against.
-fn Audit.new(colony: Colony) -> Audit {
-  Audit {
-    game: settled(colony),
-    ledger: Ledger { ..Ledger(colony.stock, colony.settlers), busy: colony.busy, age: colony.age },
-    told_of_loss_at: if colony.fate() is some(:stranded(_)) { 0 } else { none },
-  }
-}
-
-fn Audit.reply(edit self, line: Str) -> Text {
-  text = unwrapped(@game.reply(line))
-  @transcript += text
-  text
-}
-
-fn Audit.work(edit self, recipe: Recipe, times: Int) {
-  done = @past.size
-  var rest = @reply("{recipe.title()} {times}")
-  for _ in 0..times {
-    before = @ledger
-    report = @ledger.work(recipe) else break
-    expect rest.starts_with(report) and not @given_up.has(recipe.item())
-    @past.push(before)
-    @is_warned = false
-    rest = copy rest.trim_prefix(report).trim()
-    if job_warning(before.stock(), @ledger.stock()) is some(warning) {
-      expect rest == "{warning} {@ledger.prompt()}"
-      return
-    }
-
-    if rest.starts_with("Now no new") { @told_of_loss_at = @told_of_loss_at else @past.size }
-    if rest.starts_with("Now no new") or rest.starts_with("The adviser comes running") { break }
-  }
-
-  expect not rest.contains("Made ")
-  if @past.size > done and not @game.is_over() {
-    expect rest.contains(can_undo) == @can_undo_a_loss()
-    expect rest.contains(can_undo) == rest.contains("can ever be made!")
-  }
-}
-
-// What a job should say if it has harmed an essential, short of losing one.
-fn job_warning(before: Stock, after: Stock) -> Text? {
-  verdicts = forge_first.map(goal => (goal, judge(before, goal), judge(after, goal)))
-  if verdicts.any(row => row is (_, _, :lost)) or renewal(after) is not none { return none }
-
-  (earlier, later) = (only_by_melting(before), only_by_melting(after))
-  if forge_first.first_where(goal => later.has(goal) and not earlier.has(goal)) is some(goal) {
-    return melting_warning(goal.title())
-  }
-
-  row = try verdicts.first_where(row => row is (_, :replaceable(_) | :within_reach(_), :in_doubt))
-  doubt_warning(row.0.title())
-}
-
-// Whether an essential is lost now, and none would be with this season's jobs taken back.
-fn Audit.can_undo_a_loss(self) -> Bool {
-  var trial = copy @game
-  if not trial.reply("advise").contains("LOST") { return false }
-  for _ in @past { _ = trial.reply("undo") }
-  not trial.reply("advise").contains("LOST")
-}
-
-fn Audit.undo(edit self) {
-  expect @reply("undo").starts_with("No job has been done") == @past.is_empty()
-  @ledger = @past.pop() else return
-  @is_warned = false
-  if @told_of_loss_at is some(jobs) and jobs > @past.size { @told_of_loss_at = none }
-}
-
-fn Audit.end(edit self) {
-  var next = copy @ledger
-  (report, text) = (next.end(), @reply("end"))
-  stakes = deaths_at_stake(report) + essential_at_stake(@ledger.stock(), next.stock())
-  @is_warned = not stakes.is_empty() and not @is_warned
-  if @is_warned {
-    expect text == "{stakes.map(stake => stake.warning).join(" ")} {ask_again} {@ledger.prompt()}"
-    return
-  }
-
-  expect stakes.all(stake => text.contains(stake.outcome))
-  if text.contains("DEFEAT") and next.settlers > 0 {
-    expect @told_of_loss_at is not none or stakes.any(stake => stake.warning.contains("ever"))
-  }
-
-  @ledger = next
-  @past.clear()
-  @told_of_loss_at = none
-  if @game.is_over() {
-    expect text.starts_with(report) and text.contains("Nobody is left") == (@ledger.settlers == 0)
-    return
-  }
-
-  expect text.starts_with("{report} {@ledger.status()}") and @ledger.settlers > 0
-  for item in items {
-    if @game.reply("plan {item.title()}").contains("LOST") { @given_up.push_unique(item) }
-  }
-}
-
-// A sentence of the first `end`'s warning, and the words of the second's reply that bear it out.
-data Stake { warning: Text, outcome: Text }
-
-fn deaths_at_stake(report: Str) -> List<Stake> {
-  dead = report.cut_text("its dead: ").1 else return []
-  [Stake { warning: "Settlers would die: {dead}", outcome: "buries its dead: {dead}" }]
-}
-
-const forge_first: List<Item> = [
-  :tool(:forge),
-  :tool(:iron_saw),
-  :tool(:iron_hammer),
-  :tool(:iron_spade),
-  :tool(:iron_axe),
-]
-
-fn essential_at_stake(before: Stock, after: Stock) -> List<Stake> {
-  verdicts = forge_first.map(goal => (goal.title(), judge(before, goal), judge(after, goal)))
-  if verdicts.any(row => row is (_, :lost, _)) or renewal(after) is not none { return [] }
-
-  if verdicts.first_where(row => row is (_, _, :lost)) is some((name, _, _)) {
-    warning = "{roofs} no new {name} could ever be made."
-    return [Stake { warning, outcome: "No new {name} can ever be made here." }]
-  }
-
-  doubts = verdicts.filter(row => row is (_, _, :in_doubt))
-  (name, _, _) = doubts.first_where(row => row is not (_, :in_doubt, _)) else return []
-  warning = "{roofs} the adviser would see no way to make a new {name}."
-  names = doubts.reversed().map(row => row.0).join(", ")
-  [Stake { warning, outcome: "The adviser sees no way to make: {names}" }]
-}
-
 fn audit_random_game(seed: u64) -> Text {
   var rng = random.new(seed), stock = Hold.suggested(Planet.from_seed(seed)).land().stock
   for material in Material.all { stock.add(rng.below(8), material) }
@@ -673,18 +527,6 @@ test "what the player reads of jobs, undo and seasons agrees with a plain model"
     "can ever be made! You can still 'undo'",
   ]
   expect events.filter(event => not transcripts.any(text => text.contains(event))) == []
-}
-
-// Mostly ends seasons, so that there are planks left for the roofs to take.
-fn Audit.play_out_year(edit self, edit rng: random.Rng) {
-  while not @game.is_over() and @ledger.age < 4 {
-    jobs = Recipe.all.filter(recipe => @game.colony().can_work(recipe))
-    match rng.below(6) {
-      0 => @undo()
-      1 | 2 => @work(rng.choice(jobs) else continue, 1 + rng.below(4))
-      else => @end()
-    }
-  }
 }
 
 fn audit_sawless_year(seed: u64) -> Text {
@@ -961,87 +803,6 @@ test "help explains schedule and follow" {
   expect reply(["help"]).contains(each("\nschedule forge ", "\nschedule victory ", "\nfollow,"))
 }
 
-// Asks for a schedule, types its orders one by one beside the plain model, and checks each of the
-// rules for a schedule. Then follows it. Returns its heading, or none if none was shown.
-fn audit_schedule(take game: Session, asked: Str) -> Text? {
-  (start, before) = (game.colony(), copy game)
-  text = game.reply("schedule {asked}")
-  expect game.has_phase_of(before)
-  if text.starts_with(none_found) or text.contains("LOST") { return none }
-
-  expect not has_to_melt(start.stock)
-  expect text.lines().all(line => line.size <= 80)
-  joined = text.replace("\n  ", " ")
-  lines = joined.lines()
-  rows = lines[1..lines.size - 1]
-  var audit = Audit(start), jobs = 0, last_age: Int? = none
-  for row in rows {
-    (date, some(orders)) = row.cut_text(": ") else panic("a row has a date")
-    expect audit.ledger.prompt().starts_with("[{date}:")
-    expect last_age is not some(age) or audit.ledger.age <= age
-
-    audit.transcript.clear()
-    for job in printed_jobs("  {orders.trim_suffix("end")}") {
-      earlier = audit.ledger.stock()
-      report = audit.ledger.work(job) else panic("the model refuses the job")
-      expect job_warning(earlier, audit.ledger.stock()) is none
-      expect audit.reply(job.title()).starts_with(report)
-      expect not audit.transcript.contains(can_undo)
-      jobs += 1
-      if job.item().title() == asked and last_age is none {
-        last_age = audit.ledger.age + if date.ends_with("autumn") { 1 } else { 0 }
-      }
-    }
-
-    if orders.ends_with("end") {
-      report = audit.ledger.end()
-      expect audit.reply("end").starts_with(report) and not report.contains("dead")
-    }
-
-    typed = without_prompts(audit.transcript)
-    seasons = audit.ledger.age + 1
-    credit =
-      " The adviser gave orders in {game.rows_followed() + 1} of {seasons.with_noun("season")}."
-    expect without_prompts(game.reply("follow"))
-      == typed + if audit.game.is_over() { credit } else { "" }
-  }
-
-  expect game.has_phase_of(audit.game) and game.schedule() is none
-  has_won = audit.transcript.contains("VICTORY")
-  if not has_won {
-    expect last_age == audit.ledger.age - 1 and not game.is_over()
-    doubts = adviser.endangered(start.stock)
-    expect adviser.endangered(audit.ledger.stock()).all(item => doubts.has(item))
-    expect not has_to_melt(audit.ledger.stock())
-    if audit.ledger.age % 4 == 2 { audit.see_winter_out() }
-  }
-
-  name = if has_won { "victory" } else { asked }
-  expect lines[0] == "{name}: {jobs.with_noun("job")} in {rows.size.with_noun("season")}."
-  lines[0]
-}
-
-// Types the orders that she finds for the autumn and the winter, but doesn't show.
-fn Audit.see_winter_out(edit self) {
-  sequel = scheduler.find(@game.colony(), :spring) else panic("she has a way through the winter")
-  @transcript.clear()
-  for order in sequel.orders {
-    match order {
-      :job(recipe) => @work(recipe, 1)
-      :end => @end()
-    }
-  }
-
-  expect not @transcript.contains(can_undo) and not @transcript.contains(ask_again)
-  expect @transcript.contains("VICTORY") or @transcript.contains(", spring: ")
-}
-
-fn has_to_melt(stock: Stock) -> Bool { only_by_melting(stock).any(item => forge_first.has(item)) }
-
-fn without_prompts(text: Str) -> Text {
-  unwrapped(text.split_text(" free]").map(part => part.cut_text("[Year").0).join(" "))
-}
-
 test "the hardest planet has safe schedules for the forge and for victory" {
   expect audit_schedule(played(603, ["suggest, land"]), each("forge", "victory")) is not none
 }
@@ -1053,52 +814,6 @@ test "with the suggested cargo, every planet has both schedules, in 20 seasons a
     heading = audit_schedule(settled(Hold.suggested(planet).land()), asked) else panic("{planet}")
     expect heading.words().get(4)?.to_int() is some(seasons) and seasons <= 20
   }
-}
-
-// Types plan's chain, with each job as early as it can be done. Returns the game that this leads
-// to, or none if it breaks one of the rules for a schedule, or leaves a winter that isn't easy.
-fn typed_plan(take game: Session, item: Item) -> Session? {
-  doubts = adviser.endangered(game.colony().stock)
-  text = game.reply("plan {item.title()}")
-  if text.contains("LOST") or text.contains("IN DOUBT") { return none }
-
-  var jobs = printed_jobs(text), is_made = false
-  loop {
-    var report: Text = ""
-    if jobs.first() is some(job) { report = game.reply(job.title()) }
-    if report.starts_with("Made") {
-      if jobs.remove(0).item() == item { is_made = true }
-    } else {
-      report = unwrapped(game.reply("end"))
-    }
-
-    if report.contains("VICTORY") { return game }
-    if game.is_over() or report.contains(can_undo) or report.contains(ask_again) { return none }
-    if is_made and report.starts_with("The settlers eat") and not report.contains("winter:") {
-      break
-    }
-  }
-
-  if has_to_melt(game.colony().stock) { return none }
-  if game.colony().season() == :autumn and not has_easy_winter(game) { return none }
-  if adviser.endangered(game.colony().stock).all(other => doubts.has(other)) { game } else { none }
-}
-
-// Whether tilling, chopping and sawing get an autumn's colony to spring, with nothing to warn of.
-fn has_easy_winter(take game: Session) -> Bool {
-  for (material, share) in [(Material.food, 4), (:planks, 1)] {
-    while game.colony().stock.amount(material) < share * game.colony().settlers {
-      has_timber = game.colony().stock.has(:material(:timber))
-      job = if material == :food { "till" } else if has_timber { "saw planks" } else { "chop" }
-      report = game.reply(job)
-      if game.is_over() { return true }
-      if not report.starts_with("Made") or report.contains(can_undo) { return false }
-    }
-
-    if unwrapped(game.reply("end")).contains(ask_again) { return false }
-  }
-
-  game.is_over() or not has_to_melt(game.colony().stock)
 }
 
 // Asks a struggling colony for a schedule, partway through a season. Returns what kind it got.
