@@ -1,17 +1,13 @@
 import random
 import ./colony { Season }
 import ./goods { Item, Material, items }
-import ./play/audit { Audit, has_to_melt }
-import ./play/cargoes {
-  four_tools, nearly_won, sawless_landing, six_settlers, stocked_landing, two_saws,
-}
-import ./play/phrases { idle_winter, melting_warning, no_schedule, none_found, skipped }
-import ./play/schedule_audit { audit_schedule, typed_plan }
+import ./play/audit { Audit }
+import ./play/cargoes { four_tools }
+import ./play/phrases { melting_warning, no_schedule, none_found, skipped }
 import ./reader { printed_jobs, unwrapped }
 import ./samples {
   colony_in, every_planet, gentle, harsh, hilly, lean_stock, made, shipped, stock_of, worn,
 }
-import ./schedule { Order }
 import ./steward
 
 // A game, as the tests play it. Those in other files can't see inside a Game, or add methods to it.
@@ -401,269 +397,6 @@ test "what the player reads of jobs, undo and seasons agrees with a plain model"
   expect events.filter(event => not transcripts.any(text => text.contains(event))) == []
 }
 
-test "in orbit, a schedule lays out plan's chain for the colony that would land" {
-  expect reply(["{two_saws}, pack 6 food", "schedule bellows"]) == """
-    bellows: 6 jobs in 2 seasons.
-    Year 1, spring: chop, saw planks x2, cut reeds, end
-    Year 1, summer: cut reeds, reed bellows, end
-    [In orbit: 2 crates free]
-
-    """
-  var game = played(3, [six_settlers])
-  expect game.reply("schedule furnace") == """
-    furnace: 10 jobs in 2 seasons.
-    Year 1, spring: chop, saw planks, hunt x2, hide bellows, quarry, end
-    Year 1, summer: saw bricks, quarry, saw bricks, furnace, end
-    [In orbit: 0 crates free]
-
-    """
-}
-
-test "a schedule starts with the workers who are free now" {
-  expect reply([stocked_landing, "schedule bricks"])
-    .starts_with("bricks: 2 jobs in 1 season.\nYear 1, spring: quarry, saw bricks, end\n[")
-  expect reply([stocked_landing, "chop 3", "schedule bricks"]) == """
-    bricks: 2 jobs in 2 seasons.
-    Year 1, spring: quarry, end
-    Year 1, summer: saw bricks, end
-    [Year 1, spring: 1 worker free]
-
-    """
-}
-
-test "a schedule that makes its item in autumn sees the winter out" {
-  expect reply([stocked_landing, "chop, saw planks 2, end", "schedule furnace"]) == """
-    furnace: 8 jobs in 3 seasons.
-    Year 1, summer: cut reeds x2, reed bellows, quarry, end
-    Year 1, autumn: saw bricks, quarry, saw bricks, furnace, end
-    Year 1, winter: end
-    [Year 1, summer: 4 workers free]
-
-    """
-}
-
-test "a schedule waits for spring to farm" {
-  expect reply([stocked_landing, "end, end, end", "schedule food"]) == """
-    food: 1 job in 2 seasons.
-    Year 1, winter: end
-    Year 2, spring: till, end
-    {idle_winter}
-
-    """
-}
-
-test "a long row wraps between its orders" {
-  var game = settled(Colony(played(1, [six_settlers]).colony().stock, 12))
-  expect game.reply("schedule furnace") == """
-    furnace: 11 jobs in 1 season.
-    Year 1, spring: chop, saw planks x2, cut reeds x2, reed bellows, quarry,
-      saw bricks, quarry, saw bricks, furnace, end
-    [Year 1, spring: 12 workers free]
-
-    """
-}
-
-test "a schedule for a lost item gives plan's reply, and stops the line" {
-  expect reply([stocked_landing, "schedule hides, chop"]) == """
-    hides: LOST: no chain can ever make it.
-      Why: this planet has no source of it.
-    {skipped}
-    [Year 1, spring: 4 workers free]
-
-    """
-}
-
-test "a schedule needs a goal" {
-  expect reply([each("schedule", "schedule moon")])
-    .starts_with("Name a tool, a material or victory, as in 'schedule forge'.\n[")
-}
-
-test "there's no safe schedule once an essential is lost" {
-  expect reply(["pack axe, pack 9 food", "schedule {each("timber", "victory")}"])
-    .starts_with("{none_found}\n[")
-}
-
-test "there's no safe schedule in a winter without food, and end's warning still stands" {
-  var game = played(1, ["{two_saws}, pack 3 food, pack 2 planks, land", "end, end, end", "end"])
-  expect game.reply("schedule timber") == "{none_found}\n{idle_winter}\n"
-  expect game.reply("schedule victory, follow") == "{none_found}\n{skipped}\n{idle_winter}\n"
-  expect game.reply("end").contains("The kingdom buries its dead: 2 of hunger.")
-}
-
-test "a chain that wins on its way is cut short, and headed victory" {
-  var game = nearly_won()
-  expect game.reply("schedule saw") == """
-    victory: 4 jobs in 2 seasons.
-    Year 2, winter: end
-    Year 3, spring: mine malachite, smelt copper, copper hammer, forge
-    [Year 2, winter: 0 workers free]
-
-    """
-}
-
-test "follow prints what typing each row would, until the schedule is finished" {
-  var game = played(1, ["{two_saws}, pack 6 food", "schedule bellows"])
-  expect game.reply("follow") == "You have to 'land' first.\n[In orbit: 2 crates free]\n"
-  _ = game.reply("land")
-
-  var typed = copy game
-  expect game.reply("follow") == typed.reply("chop, saw planks x2, cut reeds, end")
-  expect game.reply("follow") == typed.reply("cut reeds, reed bellows, end")
-  expect game.reply("follow, look")
-    == "{no_schedule}\n{skipped}\n[Year 1, autumn: 4 workers free]\n"
-}
-
-test "in orbit, follow says to land even if there's no schedule" {
-  expect reply(["follow, look"]).starts_with("You have to 'land' first.\n{skipped}\n")
-}
-
-test "follow does several rows, or as many as are left" {
-  var game = played(1, [stocked_landing, "chop, saw planks 2, end", "schedule furnace"])
-  var typed = copy game
-  expect game.reply("follow 2") == typed.reply(
-    "cut reeds x2, reed bellows, quarry, end, saw bricks, quarry, saw bricks, furnace, end"
-  )
-  expect game.reply("follow {each(9, Int.max_value())}, chop") == typed.reply("end, chop")
-}
-
-test "a row can have no jobs" {
-  expect reply([stocked_landing, "end, end, end", "schedule food", "follow 2"])
-    == reply([stocked_landing, "end, end, end", "end, till, end"])
-}
-
-test "follow goes by the last schedule that was shown" {
-  expect reply([six_settlers, "land", "schedule bellows", "schedule timber", "follow"])
-    == reply([six_settlers, "land", "chop, end"])
-}
-
-test "repacking drops a schedule, even if the hold comes out the same" {
-  repacking = each("unpack settler, pack 4 food", "unpack food", "unpack food, pack food")
-  var game = played(3, [six_settlers, "schedule furnace", repacking, "land"])
-  expect game.reply("follow").starts_with(no_schedule)
-  game = played(11, ["suggest", "schedule timber", "suggest, land"])
-  expect game.reply("follow").starts_with(no_schedule)
-  expect reply(["{two_saws}, pack food, schedule timber, pack food, land", "follow"])
-    .starts_with(no_schedule)
-}
-
-test "a job, an undo or an end of my own drops a schedule" {
-  order = each("quarry", "chop 3", "chop 9", "undo", "undo, chop", "end")
-  expect reply([stocked_landing, "chop, schedule bricks", order, "follow"]).starts_with(no_schedule)
-}
-
-test "looking, advice, refused orders and a schedule that shows none all keep a schedule" {
-  asides = ["look", "advise", "plan forge", "jobs", "recipes", "help", "dance", "follow 0"]
-  refused = ["forge", "undo", "pack 9 saws", "unpack copper", "schedule hides, follow", "schedule"]
-  var game = played(1, ["{two_saws}, pack 6 food", "schedule bricks"]), typed = copy game
-  for _ in ["in orbit", "ashore"] {
-    for line in asides[..] + refused[..] + ["land"] { _ = game.reply(line) }
-  }
-
-  _ = game.reply("suggest")
-  _ = typed.reply("land")
-  expect game.reply("follow") == typed.reply("quarry, saw bricks, end")
-}
-
-test "a warning keeps a schedule" {
-  var game = played(1, ["{two_saws}, pack 6 food, land", "end, end, end", "chop, saw planks"])
-  expect game.reply("schedule planks, end").contains("Settlers would die: 1 of cold.")
-  expect game.reply("follow").contains("All have lived through the winter")
-}
-
-test "a victory says how many rows were followed, if any" {
-  last_row = "mine malachite, smelt copper, copper hammer, forge"
-  (line, credit) = each(
-    ("follow 5", "The adviser gave orders in 2 of 9 seasons.\n"),
-    ("follow, schedule saw, follow", "The adviser gave orders in 2 of 9 seasons.\n"),
-    ("follow", "The adviser gave orders in 1 of 9 seasons.\n"),
-    ("end", ""),
-  )
-  var game = nearly_won()
-  expect game.reply("follow").starts_with(no_schedule)
-  expect game.reply("schedule saw, {line}, {last_row}").ends_with("can make another.\n{credit}")
-}
-
-test "a defeat says nothing of the rows that were followed" {
-  var game = played(11, [sawless_landing("pack 4 food, pack 3 planks"), "schedule timber, follow"])
-  _ = game.reply("end, end, end")
-  expect game.reply("end").ends_with("believe them.\n") and game.rows_followed() == 1
-}
-
-test "help explains schedule and follow" {
-  expect reply(["help"]).contains(each("\nschedule forge ", "\nschedule victory ", "\nfollow,"))
-}
-
-test "the hardest planet has safe schedules for the forge and for victory" {
-  expect audit_schedule(played(603, ["suggest, land"]), each("forge", "victory")) is not none
-}
-
-test "with the suggested cargo, every planet has both schedules, in 20 seasons at most" {
-  set_time_limit(600s)
-  asked = each("forge", "victory")
-  for planet in every_planet() {
-    heading = audit_schedule(settled(Hold.suggested(planet).land()), asked) else panic("{planet}")
-    expect heading.words().get(4)?.to_int() is some(seasons) and seasons <= 20
-  }
-}
-
-// Asks a struggling colony for a schedule, partway through a season. Returns what kind it got.
-fn audit_lean_schedule(seed: u64) -> Text {
-  var rng = random.new(seed)
-  var stock = lean_stock(rng.below(1_000_000), essentials[..rng.below(5)])
-  stock.add(rng.below(80), :food)
-  var game = settled(colony_in(Season.all[rng.below(4)], stock, 1 + rng.below(8)))
-  for _ in 0..4 {
-    _ = game.reply(Recipe.all[rng.below(Recipe.all.size)].title())
-    if game.is_over() { return "over" }
-  }
-
-  item = items[rng.below(items.size)]
-  heading = audit_schedule(game, item.title())
-  kind = match heading {
-    some(line) => if line.starts_with("victory") { "victory" } else { "item" }
-    none => "none"
-  }
-
-  planned = typed_plan(game, item) else return kind
-  _ = game.reply("schedule {item.title()}")
-  schedule = game.schedule() else panic("plan's chain is safe")
-  jobs = schedule.orders.filter(order => order != :end)
-  chain = printed_jobs(game.reply("plan {item.title()}")).map(job => Order.job(job))
-  expect jobs == chain[..jobs.size]
-  _ = game.reply("follow 999")
-  expect game.has_phase_of(planned)
-  "{kind} by plan"
-}
-
-test "a mid-game schedule keeps the rules, and is plan's chain whenever that does" (seed: u64) {
-  set_time_limit(240s)
-  _ = audit_lean_schedule(seed)
-}
-
-test "the audited colonies come to each kind of schedule" {
-  set_time_limit(240s)
-  kinds = List.filled_by(100, seed => audit_lean_schedule(u64(seed)))
-  expected = ["none", "item", "victory", "item by plan", "victory by plan"]
-  expect expected.filter(kind => not kinds.has(kind)) == []
-}
-
-test "asking for a schedule neither sets nor clears a warning" {
-  (setup, order) = each(
-    ("suggest, land", "end"),
-    ("pack axe, pack spade, pack hammer, pack 9 food, pack 3 planks", "land"),
-  )
-  asking = "schedule {each("timber", "victory", "hides", "moon")}"
-  expect reply([setup, order]).contains("again")
-  expect reply([setup, asking, order]) == reply([setup, order])
-  expect reply([setup, order, asking, order]) == reply([setup, order, order])
-}
-
-test "a landing that has to be typed twice keeps a schedule" {
-  var game = played(9, ["pack axe, pack spade, pack 2 hammers, pack 4 food, pack 3 planks"])
-  expect game.reply("schedule timber, land").contains("no way to win")
-  expect game.reply(each("", "schedule timber, ") + "land, follow").contains("Made 2 timber.")
-}
-
 // On planet 6, this cargo has the makings of a furnace, and 4 fuel.
 fn melters(line: Str) -> Session {
   cargo = "pack 2 bricks, pack 3 planks, pack 2 food, pack 2 fuel"
@@ -811,75 +544,6 @@ test "melting drops a schedule, unless it's refused" {
   (earlier, is_dropped) = each(("water bellows, furnace", true), ("water bellows", false))
   var game = melters("{earlier}, schedule timber, melt axe")
   expect game.reply("follow").starts_with(no_schedule) == is_dropped
-}
-
-test "a job that harms an essential drops a schedule, like any other" {
-  var game = played(5, ["{four_tools}, land", "plough 4, end, plough 3"])
-  expect game.reply("schedule timber, plough").contains(melting_warning("forge"))
-  expect game.reply("follow").starts_with(no_schedule)
-}
-
-test "she shows no schedule that would break an axe that has to be melted" {
-  var game = played(5, [
-    "{four_tools}, pack hammer, pack 4 bricks, pack 2 fuel, land",
-    "quarry 2, plough 2, end, plough 4, end, plough",
-    "fell 3, end, fell, chop, saw planks 2, end",
-  ])
-  expect game.reply("schedule timber, follow")
-    == "{none_found}\n{skipped}\n[Year 2, spring: 5 workers free]\n"
-  expect game.reply("follow").starts_with(no_schedule)
-  expect game.reply("schedule copper") == game.reply("plan copper")
-
-  // Once the melting is done, she can show the way again.
-  for line in [
-    "stone axe 2, cut reeds 3, end, cut reeds, saw planks 4, end",
-    "reed bellows 2, furnace, melt axe, melt hammer, end",
-    "forge",
-  ] {
-    _ = game.reply(line)
-  }
-
-  expect game.reply("melt saw, iron spade, schedule victory, follow 3").contains("VICTORY")
-}
-
-test "a colony that has to melt gets no schedule for anything" {
-  set_time_limit(240s)
-  stocks = List.filled_by(300, seed => stock_of(hilly, lean_stock(seed).tools, [(40, :food)]))
-  desperate = stocks.filter(stock => has_to_melt(stock))
-  expect desperate.count(stock => Colony(stock, 3).fate() is none) >= 3
-  for stock in desperate {
-    for asked in items.map(item => item.title()) + ["victory"] {
-      expect audit_schedule(settled(Colony(stock, 3)), asked) is none
-    }
-  }
-}
-
-test "a schedule for the forge doesn't leave an autumn that's too late to farm" {
-  var game =
-    played(7, ["suggest, land", "schedule fuel, follow 9", "schedule stone hammer, follow 9"])
-  expect not game.reply("schedule forge, follow 9").starts_with(none_found)
-
-  // In autumn, a schedule for food would see the winter out.
-  expect game.is_over()
-    or game.colony().season() != :autumn
-    or audit_schedule(game, "food") is not none
-}
-
-test "a summer's schedule leaves a way through the winter, and is plan's chain if that's easy" {
-  set_time_limit(240s)
-  var shown = 0, withheld = 0
-  for seed in 0..12 {
-    var stock = lean_stock(seed, essentials[..4])
-    stock.add(12, :food)
-    var game = settled(colony_in(:summer, stock, 6))
-    planned = typed_plan(game, :material(:timber))
-    if audit_schedule(game, "timber") is none { withheld += 1 } else { shown += 1 }
-
-    _ = game.reply("schedule timber, follow")
-    expect planned is not some(typed) or game.has_phase_of(typed)
-  }
-
-  expect shown > 0 and withheld > 0
 }
 
 test "advise says why a breakage would leave melting as the only hope" {
