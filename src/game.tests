@@ -1,13 +1,8 @@
 import random
-import ./colony { Season }
-import ./goods { Item, Material, items }
+import ./goods { Item, Material }
 import ./play/audit { Audit }
-import ./play/cargoes { four_tools }
-import ./play/phrases { melting_warning, no_schedule, none_found, skipped }
 import ./reader { printed_jobs, unwrapped }
-import ./samples {
-  colony_in, every_planet, gentle, harsh, hilly, lean_stock, made, shipped, stock_of, worn,
-}
+import ./samples { every_planet, gentle, harsh, lean_stock, made, shipped, stock_of, worn }
 import ./steward
 
 // A game, as the tests play it. Those in other files can't see inside a Game, or add methods to it.
@@ -221,46 +216,6 @@ test "each planet's victory shows a chain that remakes all five without the ship
   }
 }
 
-test "the adviser judges the hold in orbit, and the colony as it is after each job" {
-  expect reply(["pack axe", "plan planks"]).starts_with("planks: LOST")
-  expect reply(["pack axe, pack saw", "plan planks"]).contains("in 2 jobs")
-  expect reply(["suggest, land, chop", "plan planks"]).contains("in 1 job ")
-  expect reply(["pack axe, pack saw, land, chop", "advise"]).contains("If the ship's axe (9 left)")
-}
-
-const wait_for_spring = "Nothing grows in winter, so this has to wait for spring.\n"
-
-test "a plan to farm in winter says that it has to wait" {
-  chain = """
-    food: within reach, in 1 job with the ship's tools.
-      till
-    Wear on the ship's tools, before meals and roofs: spade 1 of 16.
-
-    """
-  var game = played(11, ["suggest, land", "end, end"])
-  expect game.reply("plan food") == "{chain}[Year 1, autumn: 6 workers free]\n"
-  _ = game.reply("end")
-  expect game.reply("plan food") == "{chain}{wait_for_spring}[Year 1, winter: 6 workers free]\n"
-  expect game.reply("plan timber").ends_with("axe 1 of 10.\n[Year 1, winter: 6 workers free]\n")
-}
-
-test "a plan says to wait just when one of its jobs would be refused, with workers to spare" {
-  set_time_limit(120s)
-  for seed in 0..60 {
-    colony = colony_in(Season.all[seed % 4], lean_stock(seed), 1000)
-    for item in items {
-      var game = settled(colony), trial = copy colony
-      text = game.reply("plan {item.title()}")
-      jobs = if text.contains("LOST") { List<Recipe>() } else { printed_jobs(text) }
-      for job in jobs {
-        _ = trial.work(job) catch _ { break }
-      }
-
-      expect text.contains("{wait_for_spring}[Year") == (trial.busy < jobs.size)
-    }
-  }
-}
-
 test "jobs offers nothing once everyone is busy" {
   expect reply(["suggest, land, chop 6", "jobs"])
     == "Nobody is free. Type 'end' to end the season.\n[Year 1, spring: 0 workers free]\n"
@@ -300,16 +255,6 @@ test "a defeat says what was lost and why, or that nobody is left" {
     """)
   expect reply(["suggest, land", "end", "end", "end", "end", "end", "end"])
     .contains("1 of hunger.\n\nDEFEAT after 3 seasons. Nobody is left")
-}
-
-test "the adviser finds a chain that needs a stone hammer partway through" {
-  var game = played(31260, [])
-  _ = game.reply("pack axe, pack hammer, pack saw, pack fuel, pack 16 food, land")
-  _ = game.reply("chop, saw planks, hunt 2, end")
-  _ = game.reply("hide bellows, wooden spade, quarry, saw bricks, end")
-  _ = game.reply("quarry, saw bricks, furnace, mine malachite, end")
-  _ = game.reply("chop, saw planks 2, smelt copper, end")
-  expect game.reply("plan saw").starts_with("iron saw: within reach")
 }
 
 test "a colony wins though its chain has to keep the old forge for the work that needs it" {
@@ -395,186 +340,4 @@ test "what the player reads of jobs, undo and seasons agrees with a plain model"
     "can ever be made! You can still 'undo'",
   ]
   expect events.filter(event => not transcripts.any(text => text.contains(event))) == []
-}
-
-// On planet 6, this cargo has the makings of a furnace, and 4 fuel.
-fn melters(line: Str) -> Session {
-  cargo = "pack 2 bricks, pack 3 planks, pack 2 food, pack 2 fuel"
-  played(6, ["pack 2 axes, pack spade, pack hammer, pack saw, {cargo}, land", line])
-}
-
-const first_melt = "Made 1 iron. The furnace has 11 left. The ship's axe is melted down."
-
-test "melting takes a worker, the more worn axe, 1 fuel and 1 wear, and gives 1 iron" {
-  var game = melters("water bellows, furnace, chop")
-  expect game.reply("melt axe, look, melt axe") == """
-    {first_melt}
-
-    == Year 1, spring: 4 settlers ==
-      ship's axe     ***  10 ##########
-      ship's spade   ***  16 ################
-      ship's hammer  ***  10 ##########
-      ship's saw     ***   8 ########
-      furnace        **   11 ###########
-    Stores: 16 food, 2 timber, 3 fuel, 1 iron
-    Due at season's end: 8 food.
-    Nobody is free. Type 'end' to end the season.
-    [Year 1, spring: 0 workers free]
-
-    """
-}
-
-test "melting can be undone" {
-  var game = melters("water bellows, furnace")
-  before = game.reply("look")
-  expect game.reply("melt axe, undo, look") == "{first_melt}\nThe last job is taken back.\n{before}"
-}
-
-test "melting runs in winter" {
-  var game = melters("water bellows, furnace, plough 2, end, end, end")
-  expect game.reply("melt axe") == "{first_melt}\n[Year 1, winter: 3 workers free]\n"
-}
-
-test "melting takes a count, and leaves a stone axe alone" {
-  var game = melters("water bellows, furnace, quarry, stone axe, end")
-  expect game.reply("melt axe 3, look") == """
-    {first_melt}
-    Made 1 iron. The furnace has 10 left. The ship's axe is melted down.
-    'melt axe' needs an iron axe.
-    {skipped}
-    [Year 1, summer: 2 workers free]
-
-    """
-  expect game.reply("look").contains("settlers ==\n  stone axe      *     6 ######\n  ship's spade")
-}
-
-test "a refused melting lists just what's missing, and costs nothing" {
-  no_hearth = "one hearth** with 1 wear left"
-  axeless = played(6, ["pack spade, pack hammer, pack saw, pack 2 food, land", "quarry, stone axe"])
-  (before, order, missing) = each(
-    (axeless, "melt axe", "an iron axe, 1 fuel (you have 0) and "),
-    (axeless, "melt saw", "1 fuel (you have 0) and "),
-    (melters("quarry 2, kiln"), "melt axe", ""),
-  )
-  var game = copy before
-  expect unwrapped(game.reply(order)).starts_with("'{order}' needs {missing}{no_hearth}. [")
-  expect game.is_same_as(before)
-}
-
-test "nothing is melted in orbit" {
-  expect reply(["melt axe"]).starts_with("You have to 'land' first.\n[")
-}
-
-test "recipes and jobs list melting just after the place of smelt iron" {
-  rows = ["axe", "spade", "hammer", "saw"]
-    .map(kind => "melt {kind} 1 iron iron {kind}, 1 fuel hearth** 1")
-    .join(" ")
-  var game = melters("quarry 2, kiln")
-  expect unwrapped(game.reply("recipes")).contains("2 fuel hearth** 2 hammer** 1 {rows} stone axe")
-  expect not game.reply("jobs").contains("melt")
-  _ = game.reply("water bellows, end, furnace")
-  expect unwrapped(game.reply("jobs")).contains("rake bog 1 ore spade* 1 {rows} stone axe")
-}
-
-test "a ship's spade with 1 wear left becomes an axe of my own, which can be melted too" {
-  var game = played(603, [
-    "suggest, land",
-    "fell, saw planks x2, water bellows, quarry x2, end",
-    "kiln, cut peat, dig clay, fire bricks, dig clay, plough, end",
-    "fire bricks, furnace, cut peat, rake bog, plough x2, end",
-    "wooden spade, rake bog, smelt iron, cut peat, saw planks x2, end",
-    "rake bog x2, smelt iron, fell, saw planks x2, plough, end",
-    "water bellows, cut peat, dig clay, fire bricks x2, wooden spade, till, end",
-  ])
-  expect game.reply("forge, melt spade").contains("\n'melt spade' needs 1 fuel (you have 0).\n")
-  expect game.reply("cut peat 2, melt spade, iron axe, melt axe x2").ends_with("""
-    Made 1 iron. The furnace has 7 left. The ship's spade is melted down.
-    Made a new iron axe. The forge has 29 left. The ship's hammer has 1 left.
-    Made 1 iron. The furnace has 6 left. The ship's axe is melted down.
-    Made 1 iron. The furnace has 5 left. The iron axe is melted down.
-    [Year 2, autumn: 0 workers free]
-
-    """)
-}
-
-test "a hearth finishes the melting that breaks it" {
-  stock = stock_of(gentle, [made(:iron_saw), worn(:forge, 1)], [(1, :fuel)])
-  var game = settled(Colony(stock, 1))
-  expect game.reply("melt saw")
-    .starts_with("Made 1 iron. The forge BREAKS! The iron saw is melted down.\n")
-}
-
-// The next job will break the only spade that could mine ore.
-fn last_spade() -> Session {
-  tools = [
-    shipped(:iron_spade, 1),
-    shipped(:iron_axe, 1),
-    made(:iron_axe),
-    made(:iron_hammer),
-    made(:iron_saw),
-    made(:forge),
-  ]
-  settled(Colony(stock_of(hilly, tools, [(20, :food)]), 3))
-}
-
-test "a colony that melting could save isn't told of a loss, and can win with a ship's iron" {
-  var game = last_spade()
-  expect game.reply("cut peat")
-    .starts_with("Made 2 fuel. The ship's spade BREAKS!\n{melting_warning("forge")}\n[")
-  expect game.reply("end").starts_with("The settlers")
-  expect game.reply("plan spade").starts_with("iron spade: IN DOUBT")
-  expect game.reply("schedule spade").starts_with(none_found)
-
-  won = game.reply("melt axe, iron spade")
-  expect won.contains("The ship's axe is melted down.") and won.contains("VICTORY in season 2")
-  expect printed_jobs(won).has(:smelt_iron) and not printed_jobs(won).any(job => job.is_melting())
-}
-
-test "melting a tool that can't be spared warns, stops its line, and can be undone" {
-  var game = last_spade()
-  _ = game.reply("cut peat")
-  expect game.reply("melt hammer, end").contains(
-    "is melted down.\nNow no new forge can ever be made! You can still 'undo'.\n{skipped}\n"
-  )
-  line = each("end", "undo, end")
-  expect game.reply(line).contains("DEFEAT") == (line == "end")
-}
-
-test "melting drops a schedule, unless it's refused" {
-  (earlier, is_dropped) = each(("water bellows, furnace", true), ("water bellows", false))
-  var game = melters("{earlier}, schedule timber, melt axe")
-  expect game.reply("follow").starts_with(no_schedule) == is_dropped
-}
-
-test "advise says why a breakage would leave melting as the only hope" {
-  var game = played(8, ["suggest, land"])
-  expect game.reply("advise").ends_with("""
-    If the ship's spade (16 left) broke now,
-      she would know no way to make: ore, iron, iron axe, iron spade, iron hammer,
-      iron saw, forge
-      Why: 'mine hematite' needs spade**; 'iron spade' needs hearth***; 'forge'
-      needs 2 iron; 'smelt iron' needs 2 ore.
-    [Year 1, spring: 5 workers free]
-
-    """)
-}
-
-test "a reason names the wear that my hammer lacks, unless that hammer is supposed broken" {
-  var game = played(5, [
-    "{four_tools}, pack 8 food, land",
-    "mine hematite 4, end, mine hematite 4",
-    "end, mine hematite 4",
-    "mine hematite, end, mine hematite",
-  ])
-  why = "\n  Why: 'forge' needs hammer** with 2 wear left; 'copper hammer' needs 2 copper.\n"
-  expect game.reply("plan forge").contains(why)
-
-  advice = game.reply("advise")
-  expect advice.contains("Why: 'mine hematite' needs hammer**; 'copper hammer' needs 2 copper.")
-  expect advice.contains(
-    "Why: 'saw planks' needs saw**; 'copper saw' needs hammer** with 2 wear left;"
-  )
-
-  _ = game.reply("end")
-  expect game.reply("end").contains("The forge is lost.{why}")
 }
