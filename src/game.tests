@@ -36,13 +36,9 @@ pub fn Session.reply(edit self, line: Str) -> Text {
 }
 
 pub fn Session.is_over(self) -> Bool { @game.is_over() }
-
 pub fn Session.colony(self) -> Colony { @game.colony() }
-
 pub fn Session.schedule(self) -> Schedule? { @game.schedule }
-
 pub fn Session.rows_followed(self) -> Size { @game.rows_followed }
-
 pub fn Session.is_same_as(self, other: Session) -> Bool { @game == other.game }
 
 // Compares the hold, or else the colony, the jobs that can be undone and any warning from `end`.
@@ -55,6 +51,46 @@ test "the game is played on the seed's planet" (seed: u64) {
 
 test "help gives the true cost of meals and roofs" {
   expect unwrapped(reply(["help"])).contains("Each eats 2 food a season, and needs 1 plank for")
+}
+
+test "help lists every command, and gives the rules" {
+  expect reply(["help"]) == """
+    pack saw, unpack 2 food  fill or empty the hold, before you land
+    suggest                  let the quartermaster repack the hold for this planet
+    land                     go down, for good
+    till, stone axe 2        set one worker, or several, to a job
+    end                      end the season
+    undo                     take back this season's last job
+    jobs                     list the jobs that you could do now
+    recipes                  list every job that this planet allows
+    look                     show the hold, or the colony
+    advise                   ask what's one breakage from being lost
+    plan forge               ask for a chain of recipes that makes something
+    schedule forge           ask for safe orders, by season, that make something
+    schedule victory         ask for safe orders that win
+    follow, follow 3         carry out the schedule's next season, or several
+    quit                     give up the crown
+
+    Put commas between commands to give several on a line. Each settler does one job
+    a season, and what they make can be used at once. Each eats 2 food a season, and
+    needs 1 plank for their roof at the end of every winter. Half of those who go
+    without die. Nothing grows in winter.
+
+    You win when you have an iron axe, spade, hammer and saw, and a forge, and the
+    adviser can show one chain that remakes all five without the ship's tools. You
+    lose if a season ends with everyone dead, or with one of the five beyond making.
+    [In orbit: 30 crates free]
+
+    """
+}
+
+test "a mistake says what to type instead" {
+  (typed, answer) = each(
+    ("pack moon", "Name something from the list, as in 'pack saw'. 'look' shows the list."),
+    ("pack 0 saws", "That isn't a number of times that anyone could do it."),
+    ("plan moon", "Name a tool or a material, as in 'plan forge' or 'plan planks'."),
+  )
+  expect reply([typed]) == "{answer}\n[In orbit: 30 crates free]\n"
 }
 
 type Move = job(Recipe) | plan(Item) | end | undo | advise

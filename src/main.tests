@@ -14,6 +14,8 @@ test "the seed is optional, and has to be a whole number" with scenarios {
   scenarios.run(main, autostart: false, () => {
     expect run_command("").stdout.contains("Below lies planet")
     expect run_command("--seed 123456").stdout.contains("Below lies planet 123456.")
-    expect run_command("--seed mars").exit_code == 2
+
+    refused = run_command("--seed mars")
+    expect refused.exit_code == 2 and refused.stdout == "" and refused.stderr.contains("seed")
   })
 }

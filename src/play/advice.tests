@@ -5,13 +5,58 @@ import ../goods { items }
 import ../reader { printed_jobs }
 import ../recipes { Recipe }
 import ../samples { colony_in, lean_stock }
-import ./cargoes { four_tools }
+import ./cargoes { four_tools, sawless_landing }
+import ./phrases { none_found }
 
 test "the adviser judges the hold in orbit, and the colony as it is after each job" {
   expect reply(["pack axe", "plan planks"]).starts_with("planks: LOST")
   expect reply(["pack axe, pack saw", "plan planks"]).contains("in 2 jobs")
   expect reply(["suggest, land, chop", "plan planks"]).contains("in 1 job ")
   expect reply(["pack axe, pack saw, land, chop", "advise"]).contains("If the ship's axe (9 left)")
+}
+
+test "crude tools are replaceable after one season, while the essentials are only within reach" {
+  var game = played(1, ["suggest, land", "plough, fell, quarry 2", "stone hammer, stone axe"])
+  expect game.reply("advise") == """
+    The adviser unrolls her ledger.
+      iron axe     within reach, in 29 jobs with the ship's tools
+      iron spade   within reach, in 29 jobs with the ship's tools
+      iron hammer  within reach, in 29 jobs with the ship's tools
+      iron saw     within reach, in 29 jobs with the ship's tools
+      forge        within reach, in 25 jobs with the ship's tools
+    A tool is replaceable once you have one, and can make another without the ship's
+    tools. To see a chain, ask for it, as in 'plan forge'.
+
+    Nothing is one breakage from being lost.
+    [Year 1, spring: 0 workers free]
+
+    """
+  expect game.reply("plan stone axe")
+    .starts_with("stone axe: replaceable, in 1 job.\n  stone axe\n[")
+}
+
+test "after a doubtful landing, she calls nothing lost, and has no chain or schedule" {
+  var game = played(9, [sawless_landing("pack hammer, pack 4 food, pack 3 planks"), "land"])
+  expect game.reply("advise") == """
+    The adviser unrolls her ledger.
+      iron axe     IN DOUBT: she finds no chain that your supplies would last for
+      iron spade   IN DOUBT: she finds no chain that your supplies would last for
+      iron hammer  IN DOUBT: she finds no chain that your supplies would last for
+      iron saw     IN DOUBT: she finds no chain that your supplies would last for
+      forge        IN DOUBT: she finds no chain that your supplies would last for
+    A tool is replaceable once you have one, and can make another without the ship's
+    tools. To see a chain, ask for it, as in 'plan forge'.
+
+    Nothing is one breakage from being lost.
+    [Year 1, spring: 4 workers free]
+
+    """
+  expect game.reply("plan forge") == """
+    forge: IN DOUBT: she finds no chain that your supplies would last for.
+    [Year 1, spring: 4 workers free]
+
+    """
+  expect game.reply("schedule victory").starts_with("{none_found}\n[")
 }
 
 test "the adviser finds a chain that needs a stone hammer partway through" {

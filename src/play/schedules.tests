@@ -86,6 +86,18 @@ test "asking for a schedule neither sets nor clears a warning" {
   expect reply([setup, order, asking, order]) == reply([setup, order, order])
 }
 
+test "a schedule can show how to avoid what end warned of, and the next end still goes through" {
+  var game = played(1, ["{two_saws}, pack 6 food, land", "end, end, end", "chop, saw planks"])
+  expect game.reply("end").starts_with("Settlers would die: 1 of cold.")
+  expect game.reply("schedule planks") == """
+    planks: 1 job in 1 season.
+    Year 1, winter: saw planks, end
+    [Year 1, winter: 2 workers free]
+
+    """
+  expect game.reply("end").contains("The roofs take 3 planks.\nThe kingdom buries its dead: 1 of")
+}
+
 test "help explains schedule and follow" {
   expect reply(["help"]).contains(each("\nschedule forge ", "\nschedule victory ", "\nfollow,"))
 }
@@ -174,6 +186,33 @@ test "a schedule for the forge doesn't leave an autumn that's too late to farm" 
     or audit_schedule(game, "food") is not none
 }
 
+test "when her first choice would leave a famine, she always shows the same other one" {
+  var game = played(7, ["suggest, land"])
+  expect game.reply("schedule fuel, follow 9").starts_with("""
+    fuel: 7 jobs in 2 seasons.
+    Year 1, spring: quarry x2, kiln, fell, plough, end
+    Year 1, summer: burn charcoal, plough, end
+    """)
+  expect game.reply("schedule stone hammer, follow 9").starts_with("""
+    stone hammer: 4 jobs in 2 seasons.
+    Year 1, autumn: stone hammer, plough, end
+    Year 1, winter: saw planks x2, end
+    """)
+  expect game.reply("schedule forge") == """
+    forge: 37 jobs in 6 seasons.
+    Year 2, spring: fell, saw planks x2, water bellows, quarry, plough, end
+    Year 2, summer: saw bricks, wooden spade, quarry, saw bricks, furnace, plough,
+      end
+    Year 2, autumn: sluice sand, smelt iron, saw planks, till x3, end
+    Year 2, winter: sluice sand, smelt iron, saw planks, fell, saw planks, end
+    Year 3, spring: saw planks x2, water bellows, stone axe, wooden spade, till x2,
+      end
+    Year 3, summer: quarry, saw bricks, quarry, saw bricks, forge, till x2, end
+    [Year 2, spring: 6 workers free]
+
+    """
+}
+
 test "a summer's schedule leaves a way through the winter, and is plan's chain if that's easy" {
   set_time_limit(240s)
   var shown = 0, withheld = 0
@@ -193,6 +232,46 @@ test "a summer's schedule leaves a way through the winter, and is plan's chain i
 
 test "the hardest planet has safe schedules for the forge and for victory" {
   expect audit_schedule(played(603, ["suggest, land"]), each("forge", "victory")) is not none
+}
+
+// Effort decides which of the safe schedules is shown, so a change to its costs can change these.
+test "the hardest planet always gets the same schedules" {
+  var game = played(603, ["suggest, land"])
+  expect game.reply("schedule timber") == """
+    timber: 1 job in 1 season.
+    Year 1, spring: chop, end
+    [Year 1, spring: 6 workers free]
+
+    """
+  expect game.reply("schedule forge") == """
+    forge: 52 jobs in 8 seasons.
+    Year 1, spring: plough, fell, saw planks x2, water bellows, wooden spade, end
+    Year 1, summer: quarry x2, kiln, cut peat, dig clay, fire bricks, end
+    Year 1, autumn: dig clay, fire bricks, furnace, cut peat, plough x2, end
+    Year 1, winter: wooden spade, rake bog x2, saw planks, fell, saw planks, end
+    Year 2, spring: smelt iron, cut peat, rake bog x2, smelt iron, saw planks,
+      plough, end
+    Year 2, summer: saw planks, water bellows, cut peat, wooden spade, dig clay,
+      fire bricks, plough, end
+    Year 2, autumn: fire bricks, forge, cut peat, rake bog x2, plough, till, end
+    Year 2, winter: smelt iron, cut peat, iron saw, saw planks, fell, saw planks x2,
+      end
+    [Year 1, spring: 6 workers free]
+
+    """
+  expect game.reply("schedule victory") == """
+    victory: 45 jobs in 7 seasons.
+    Year 1, spring: fell, saw planks x2, water bellows, quarry x2, end
+    Year 1, summer: kiln, cut peat, dig clay, fire bricks, dig clay, plough, end
+    Year 1, autumn: fire bricks, furnace, cut peat, rake bog, plough x2, end
+    Year 1, winter: wooden spade, rake bog, smelt iron, cut peat, saw planks x2, end
+    Year 2, spring: rake bog x2, smelt iron, fell, saw planks x2, plough, end
+    Year 2, summer: water bellows, cut peat, dig clay, fire bricks x2, wooden spade,
+      till, end
+    Year 2, autumn: forge, cut peat, rake bog x2, smelt iron, cut peat, iron hammer
+    [Year 1, spring: 6 workers free]
+
+    """
 }
 
 test "with the suggested cargo, every planet has both schedules, in 20 seasons at most" {

@@ -9,7 +9,7 @@ import ../reader { unwrapped }
 import ../recipes { Recipe }
 import ../samples { colony_in, harsh, hilly, lean_stock, made, stock_of }
 import ./audit { Audit }
-import ./cargoes { four_tools, sawless_landing }
+import ./cargoes { four_tools, sawless_landing, two_saws }
 import ./phrases { ask_again, doubt_warning, idle_winter, melting_warning, roofs, skipped }
 
 test "any cargo can land, but a hopeless one has to be asked for twice" {
@@ -17,6 +17,10 @@ test "any cargo can land, but a hopeless one has to be asked for twice" {
   expect reply(["land"]).starts_with(warning)
   expect reply(["land", "pack axe", "land"]).starts_with(warning)
   expect reply(["land", "land"]).starts_with("The ship settles into the grass")
+}
+
+test "repacking makes the landing ask again, even if it's refused" {
+  expect reply(["land", each("pack 9 saws", "unpack saw"), "land"]).contains("no way to win")
 }
 
 test "the adviser gives her warning on landing, in look, and at the start of a season" {
@@ -105,6 +109,21 @@ test "a deadly end has to be asked for twice, with no job between" {
   expect reply(["suggest, land", "end, end"]).starts_with(warning)
   expect reply(["suggest, land", "end", "chop", "end"]).starts_with(warning)
   expect reply(["suggest, land", "end", "end"]).contains("== Year 1, summer: 3 settlers ==")
+}
+
+test "end warns of hunger and cold together, and asks again before the last settler starves" {
+  var game = played(1, ["{two_saws}, pack 3 food, land", "end, end, end", "till"])
+  expect game.reply("end")
+    == "Settlers would die: 2 of hunger and 1 of cold. {ask_again}\n{idle_winter}\n"
+  expect game.reply("end").contains("2 of hunger and 1 of cold.\n\n== Year 2, spring: 1 settler ==")
+  expect game.reply("end").starts_with("Settlers would die: 1 of hunger. {ask_again}\n[")
+  expect game.reply("end") == """
+    The settlers eat 0 food.
+    The kingdom buries its dead: 1 of hunger.
+
+    DEFEAT after 5 seasons. Nobody is left, and grass grows over the ship.
+
+    """
 }
 
 fn sawless_winter(seed: u64, cargo: Str) -> Session {
