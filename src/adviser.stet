@@ -1,6 +1,6 @@
 // What the adviser concludes about a colony's stock.
 import ./chain { Chain, melts_nothing, spares_ship }
-import ./goods { Item, Model, essentials }
+import ./goods { Item, Model, essential_items, essentials }
 import ./planner
 import ./reach { Reach, no_chain_makes }
 import ./stock { Stock }
@@ -78,7 +78,7 @@ pub fn harm(before: Stock, after: Stock) -> Harm? {
 
 // Returns the essentials that the adviser knows no way to make.
 pub fn endangered(stock: Stock) -> List<Item> {
-  essentials.map(model => Item.tool(model)).filter(item => judge(stock, item) is :in_doubt | :lost)
+  essential_items.filter(item => judge(stock, item) is :in_doubt | :lost)
 }
 
 // Returns the chain that wins the game: one that replaces every essential, out of the one stock.
@@ -86,7 +86,7 @@ pub fn renewal(stock: Stock) -> Chain? {
   claim if result is some(chain) { is_renewal(stock, chain) }
 
   if not essentials.all(model => stock.has(:tool(model))) { return none }
-  home_chain(stock, essentials.map(model => Item.tool(model)))
+  home_chain(stock, essential_items)
 }
 
 pub spec fn is_renewal(stock: Stock, chain: Chain) -> Bool {

@@ -91,8 +91,6 @@ fn look_ahead(stock: Stock, goals: [Item]) -> List<Recipe>? {
   none
 }
 
-const all_five = essentials.map(model => Item.tool(model))
-
 // The slower searches aren't exhaustive, so these two tests also hold her to today's count of
 // finds.
 test "in the sample, the adviser doubts nothing that a slower search can make" {
@@ -114,7 +112,7 @@ test "in the sample, the adviser misses no victory that a slower search can find
   var score = Score {}
   for seed in 0..500 {
     stock = lean_stock(seed, essentials)
-    score.add(stock.without_ship_tools(), all_five, renewal(stock) is not none)
+    score.add(stock.without_ship_tools(), essential_items, renewal(stock) is not none)
   }
 
   expect score.missed == 0 and score.found >= 455
@@ -126,5 +124,5 @@ test "the explorer finds nearly every victory by itself" {
   stocks = List.filled_by(60, seed => lean_stock(seed, essentials).without_ship_tools())
   won = stocks.filter(stock => renewal(stock) is not none)
   expect won.size >= 54
-  expect won.count(stock => explore(stock, all_five) is none) <= 2
+  expect won.count(stock => explore(stock, essential_items) is none) <= 2
 }

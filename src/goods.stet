@@ -72,6 +72,8 @@ pub type Item = material(Material) | tool(Model)
 pub const items: List<Item> =
   Material.all.map(material => Item.material(material)) + Model.all.map(model => Item.tool(model))
 
+pub const essential_items: List<Item> = essentials.map(model => Item.tool(model))
+
 pub fn Item.title(self) -> Text {
   match self {
     :material(material) => material.name

@@ -1,8 +1,6 @@
 import ./chain { Chain }
-import ./goods { essentials, items }
+import ./goods { essential_items, essentials, items }
 import ./samples { Sample, every_planet, gentle, harsh, made, shipped, stock_of, worn }
-
-const all_essentials = essentials.map(model => Item.tool(model))
 
 test "it gathers what a job needs first" {
   expect propose(Reach(stock_of(gentle, [made(:stone_axe)])), [:tool(:stone_axe)])
@@ -24,7 +22,7 @@ test "it gives up when the wear doesn't add up" {
 test "on every planet, a new set of essentials can make another" {
   for planet in every_planet() {
     stock = stock_of(planet, essentials.map(model => made(model)))
-    expect propose(Reach(stock), all_essentials) is not none
+    expect propose(Reach(stock), essential_items) is not none
   }
 }
 

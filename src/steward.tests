@@ -1,7 +1,7 @@
 // A simple player, which shows that a game can be won. It puts meals and roofs first, and otherwise
 // follows the planner.
 import ./colony { Colony, ration }
-import ./goods { Item, essentials }
+import ./goods { Item, essential_items }
 import ./planner { propose }
 import ./reach { Reach }
 import ./recipes { Recipe }
@@ -54,6 +54,5 @@ fn chore(stock: Stock, item: Item) -> Recipe? {
 
 fn way_forward(stock: Stock) -> List<Recipe>? {
   home = stock.without_ship_tools()
-  goals = essentials.reversed().map(model => Item.tool(model))
-  propose(Reach(stock), goals.filter(goal => not home.has(goal)))
+  propose(Reach(stock), essential_items.reversed().filter(goal => not home.has(goal)))
 }

@@ -1,7 +1,7 @@
 // The choices that make one draft of a schedule differ from another. No one set suits every colony,
 // so they're drawn from a seed.
 import random { Rng }
-import ./goods { Item, Kind, essentials }
+import ./goods { Item, Kind, essential_items }
 import ./recipes { Recipe }
 import ./schedule { Goal }
 
@@ -43,7 +43,7 @@ pub fn Tactics.draw(seed: u64, goal: Goal, book: [Recipe]) -> Tactics {
 }
 
 fn draw_projects(edit rng: Rng, goal: Goal, book: [Recipe]) -> List<Item> {
-  var renewal = essentials.map(model => Item.tool(model))
+  var renewal = copy essential_items
   rng.shuffle(edit renewal)
   var projects: List<Item> = match goal {
     // Sometimes the only safe way to make an item is to go on and win.
