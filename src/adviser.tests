@@ -1,6 +1,6 @@
 import ./explorer { explore }
 import ./goods { items }
-import ./samples { Sample, gentle, harsh, lean_stock, made, shipped, stock_of, worn }
+import ./samples { Sample, gentle, harsh, lean_stock, made, ship_tools, shipped, stock_of, worn }
 import ./recipes { Recipe }
 
 test "a tool is replaceable only if the colony has one, and needs nothing of the ship's" {
@@ -42,7 +42,7 @@ test "a renewal needs every essential in hand" {
 }
 
 test "a forge isn't enough while the only good hammer is the ship's" {
-  tools = essentials[..4].map(model => shipped(model, 20)) + [made(:forge), made(:stone_axe)]
+  tools = ship_tools(20) + [made(:forge), made(:stone_axe)]
   expect renewal(stock_of(harsh, tools, [(9, :planks), (9, :fuel)])) is none
   expect renewal(stock_of(harsh, tools + [made(:iron_hammer)], [(9, :planks), (9, :fuel)]))
     is not none

@@ -51,6 +51,11 @@ fn advice_text(stock: Stock) -> Text {
   unwrapped(page.text)
 }
 
+// The ledger comes first, and then a paragraph for each risk, without its opening "If the".
+fn advice_paragraphs(stock: Stock) -> List<Text> {
+  advice_text(stock).split_text(" If the ").map(paragraph => copy paragraph)
+}
+
 test "a breakage's loss isn't blamed on copper that the planet never had" {
   tools = [made(:stone_axe), made(:iron_spade), made(:iron_hammer), made(:forge)]
   advice = advice_text(stock_of(harsh, tools, [(1, :iron), (1, :fuel)]))
@@ -62,7 +67,7 @@ test "a breakage's explanation leads to the broken tool, by jobs that the breaka
   set_time_limit(120s)
   for seed in 0..300 {
     stock = lean_stock(seed)
-    paragraphs = advice_text(stock).split_text(" If the ").map(paragraph => copy paragraph)
+    paragraphs = advice_paragraphs(stock)
     for at, risk in risks.find(stock) {
       if risk.lost.is_empty() { continue }
 
@@ -86,7 +91,7 @@ test "a paragraph with no loss ends with a reason just if melting would be an it
       lean_stock(seed)
     }
 
-    paragraphs = advice_text(stock).split_text(" If the ").map(paragraph => copy paragraph)
+    paragraphs = advice_paragraphs(stock)
     for at, risk in risks.find(stock) {
       if not risk.lost.is_empty() { continue }
 
@@ -117,7 +122,7 @@ test "she names melting only to say why a breakage would lose what nothing else 
       expect not plan_text(stock, item).replace("smelt", "").contains("melt")
     }
 
-    paragraphs = advice_text(stock).split_text(" If the ").map(paragraph => copy paragraph)
+    paragraphs = advice_paragraphs(stock)
     for at, risk in risks.find(stock) {
       if paragraphs[at + 1].contains("'melt") {
         expect Reach(stock).is_lost_without_melting(risk.lost[0])
@@ -135,7 +140,7 @@ test "a reason names a job's wear just where the rack has a tool with enough sta
       too_worn += check_wear_named(unwrapped(plan_text(stock, item)), stock.tools)
     }
 
-    paragraphs = advice_text(stock).split_text(" If the ").map(paragraph => copy paragraph)
+    paragraphs = advice_paragraphs(stock)
     for at, risk in risks.find(stock) {
       too_worn += check_wear_named(paragraphs[at + 1], risk.afterward.stock.tools)
     }
@@ -227,7 +232,7 @@ test "the ledger gives each essential's verdict, and keeps a breakage's doubts f
   var doubts = 0
   for seed in 0..100 {
     stock = lean_stock(seed)
-    paragraphs = advice_text(stock).split_text(" If the ").map(paragraph => copy paragraph)
+    paragraphs = advice_paragraphs(stock)
     for model in essentials {
       expect paragraphs[0].contains("{model.title()} {opening_words(judge(stock, :tool(model)))}")
     }

@@ -1,6 +1,6 @@
 import ./colony { Season }
 import ./goods { Kind }
-import ./samples { colony_in, gentle, hilly, shipped, stock_of }
+import ./samples { equipped, hilly, ship_tools, stock_of, winning_stores }
 
 const forge = Item.tool(:forge)
 const timber = Item.material(:timber)
@@ -11,7 +11,7 @@ fn plain(item: Item, care: Care = careless) -> Tactics {
 }
 
 fn three_settlers(season: Season, stores: [(Size, Material)] = []) -> Colony {
-  colony_in(season, stock_of(gentle, essentials[..4].map(model => shipped(model, 20)), stores), 3)
+  equipped(season, 3, stores, left: 20)
 }
 
 fn drafted(colony: Colony, tactics: Tactics, max_effort: Int = 1_000_000) -> Text? {
@@ -50,7 +50,7 @@ test "a good tool can be spent or spared" {
 }
 
 test "a draft that wins needs no chores" {
-  colony = three_settlers(:winter, [(6, :bricks), (9, :bellows), (2, :iron), (1, :stone)])
+  colony = three_settlers(:winter, winning_stores)
   tactics = Tactics { ..plain(forge), projects: [forge, :tool(:stone_axe), timber] }
   expect drafted(colony, tactics) == "forge, stone axe"
 }
@@ -63,7 +63,6 @@ test "a draft gives up on a famine, on what it can't make, and when its effort i
 
 test "a draft gives up once melting is an essential's only hope" {
   left = each(1, 2)
-  tools = essentials[..4].map(model => shipped(model, if model == :iron_spade { left } else { 20 }))
-  colony = Colony(stock_of(hilly, tools, [(6, :food)]), 3)
+  colony = Colony(stock_of(hilly, ship_tools(20, spade: left), [(6, :food)]), 3)
   expect (drafted(colony, plain(:material(:stone))) is none) == (left == 1)
 }

@@ -1,6 +1,6 @@
 import ./chain { Chain }
 import ./goods { essential_items, essentials, items }
-import ./samples { Sample, every_planet, gentle, harsh, made, shipped, stock_of, worn }
+import ./samples { Sample, every_planet, gentle, harsh, made, ship_tools, stock_of, worn }
 
 test "it gathers what a job needs first" {
   expect propose(Reach(stock_of(gentle, [made(:stone_axe)])), [:tool(:stone_axe)])
@@ -35,7 +35,7 @@ test "whatever it proposes really runs" (sample: Sample, goal: Item) {
 
 test "a player who follows a plan is never told that the way has gone" {
   planet = each(gentle, harsh)
-  var stock = stock_of(planet, essentials[..4].map(model => shipped(model, 12)))
+  var stock = stock_of(planet, ship_tools(12))
   for job in propose(Reach(stock), [:tool(:iron_saw)]) else panic("there's a way") {
     expect propose(Reach(stock), [:tool(:iron_saw)]) is not none
     _ = stock.run(job)

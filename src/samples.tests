@@ -1,7 +1,7 @@
 // Planets, tools and stocks that the tests share.
 import random
 import ./colony { Colony, Season }
-import ./goods { Material, Model, Wear }
+import ./goods { Material, Model, Wear, essentials }
 import ./planet { Planet }
 import ./stock { Stock, Tool }
 
@@ -33,6 +33,32 @@ pub fn colony_in(season: Season, take stock: Stock, settlers: Size) -> Colony {
   colony
 }
 
+// The ship's axe, spade, hammer and saw. Each has `left` wear, unless the spade is given its own.
+pub fn ship_tools(left: Wear, spade: Wear? = none) -> List<Tool> {
+  essentials[..4].map(
+    model => shipped(model, if model == :iron_spade { spade else left } else { left })
+  )
+}
+
+// A colony on the gentle planet, with a full set of the ship's tools.
+pub fn equipped(
+  season: Season,
+  settlers: Size,
+  stores: [(Size, Material)],
+  left: Wear = 30,
+  spade: Wear? = none,
+) -> Colony {
+  colony_in(season, stock_of(gentle, ship_tools(left, spade), stores), settlers)
+}
+
+// With these, an equipped colony is two jobs from victory: a forge, and a crude tool of its own.
+pub const winning_stores: List<(Size, Material)> = [
+  (6, :bricks),
+  (9, :bellows),
+  (2, :iron),
+  (1, :stone),
+]
+
 pub type Few = Int where 1 <= it <= 8
 
 // What a generated stock is made from. Its numbers are small, so that things run out.
@@ -62,6 +88,15 @@ pub fn lean_stock(seed: Int, own: [Model] = []) -> Stock {
   }
 
   stock
+}
+
+// Very rarely, the adviser finds a chain for all five essentials but misses the chain for one. This
+// colony's `end` leaves it with such a stock, and so brings both a new doubt and victory.
+pub fn doubtful_winner() -> Colony {
+  var stock = lean_stock(22413, essentials)
+  stock.add(4, :planks)
+  stock.add(8, :food)
+  colony_in(:winter, stock, 4)
 }
 
 // planet.tests shows that these seeds are enough.

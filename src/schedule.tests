@@ -1,30 +1,28 @@
 import ./colony { Season }
 import ./goods { Material }
-import ./samples { colony_in, gentle, harsh, lean_stock, made, shipped, stock_of, worn }
+import ./samples {
+  colony_in, doubtful_winner, equipped, gentle, harsh, made, shipped, stock_of, winning_stores,
+  worn,
+}
 
 const timber = Goal.item(:material(:timber))
 const chop = Order.job(:chop)
 
-// Two settlers, with a full set of the ship's tools.
-fn equipped(season: Season, stores: [(Size, Material)]) -> Colony {
-  colony_in(season, stock_of(gentle, essentials[..4].map(model => shipped(model, 30)), stores), 2)
-}
-
 test "an item's schedule stops at its season's end, or at winter's if that's autumn" {
   (season, ends) = each((Season.spring, 1), (:summer, 1), (:autumn, 2), (:winter, 1))
-  colony = equipped(season, [(40, :food), (2, :planks)])
+  colony = equipped(season, 2, [(40, :food), (2, :planks)])
   orders: List<Order> = [chop, :end, :end, :end]
   expect Schedule.rehearse(colony, timber, orders)?.orders == orders[..1 + ends]
   expect Schedule.rehearse(colony, timber, orders[..ends]) is none
 }
 
 test "having the item already doesn't count" {
-  colony = equipped(:spring, [(40, :food), (2, :timber)])
+  colony = equipped(:spring, 2, [(40, :food), (2, :timber)])
   expect Schedule.rehearse(colony, timber, [:job(:quarry), :end]) is none
 }
 
 test "no job may be refused" {
-  colony = equipped(:winter, [(4, :food), (2, :planks)])
+  colony = equipped(:winter, 2, [(4, :food), (2, :planks)])
   expect Schedule.rehearse(colony, timber, [chop, chop, :end]) is not none
   expect Schedule.rehearse(colony, timber, [chop, chop, chop, :end]) is none
   expect Schedule.rehearse(colony, timber, [chop, :job(each(:till, :kiln)), :end]) is none
@@ -40,7 +38,7 @@ test "no job may melt a tool, even one that could be spared" {
 
 test "nobody may starve or freeze" {
   (food, planks) = each((3, 2), (4, 1))
-  colony = equipped(:winter, [(food, :food), (planks, :planks)])
+  colony = equipped(:winter, 2, [(food, :food), (planks, :planks)])
   expect Schedule.rehearse(colony, timber, [chop, :end]) is none
 }
 
@@ -73,16 +71,13 @@ test "the roofs may not put an essential in doubt" {
 }
 
 test "a schedule that wins stops at the winning job, whatever it was for" {
-  colony = equipped(:winter, [(6, :bricks), (9, :bellows), (2, :iron), (1, :stone)])
+  colony = equipped(:winter, 2, winning_stores)
   orders: List<Order> = [:job(:stone_axe), :job(:forge), :end, chop]
   schedule = Schedule.rehearse(colony, each(timber, :victory), orders) else panic("it wins")
   expect schedule.goal == :victory and schedule.orders == orders[..2]
 }
 
 test "the winning order can be an end" {
-  var stock = lean_stock(22413, essentials)
-  stock.add(4, :planks)
-  stock.add(8, :food)
-  schedule = Schedule.rehearse(colony_in(:winter, stock, 4), timber, [:end, chop, :end])
+  schedule = Schedule.rehearse(doubtful_winner(), timber, [:end, chop, :end])
   expect schedule?.goal == :victory and schedule?.orders == [Order.end]
 }

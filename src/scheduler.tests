@@ -2,7 +2,9 @@ import ./colony { Season }
 import ./goods { Material, Wear }
 import ./hold { Cargo, Hold }
 import ./planet { Planet }
-import ./samples { colony_in, gentle, hilly, lean_stock, made, shipped, stock_of }
+import ./samples {
+  colony_in, equipped, gentle, hilly, lean_stock, made, shipped, stock_of, winning_stores,
+}
 
 const timber = Goal.item(:material(:timber))
 const forge = Goal.item(:tool(:forge))
@@ -28,17 +30,8 @@ test "the order of packing makes no difference" {
   expect orders is not none and orders == found(backward.land(), goal)
 }
 
-// Two jobs would win this: a forge, and a crude tool of the colony's own.
 fn almost_renewed(season: Season, food: Size, settlers: Size) -> Colony {
-  stores: List<(Size, Material)> = [
-    (food, :food),
-    (6, :bricks),
-    (9, :bellows),
-    (2, :iron),
-    (1, :stone),
-  ]
-  tools = essentials[..4].map(model => shipped(model, if model == :iron_spade { 1 } else { 9 }))
-  colony_in(season, stock_of(gentle, tools, stores), settlers)
+  equipped(season, settlers, winning_stores + [(food, :food)], left: 9, spade: 1)
 }
 
 test "it finds a win that comes just before a famine" {

@@ -7,7 +7,7 @@ import ../goods { Material, essentials }
 import ../ledger { Ledger }
 import ../reader { unwrapped }
 import ../recipes { Recipe }
-import ../samples { colony_in, harsh, hilly, lean_stock, made, stock_of }
+import ../samples { colony_in, doubtful_winner, harsh, hilly, lean_stock, made, stock_of }
 import ./audit { Audit }
 import ./cargoes { four_tools, sawless_landing, two_saws }
 import ./phrases { ask_again, doubt_warning, idle_winter, melting_warning, roofs, skipped }
@@ -213,15 +213,11 @@ test "end doesn't ask when the roofs leave just enough planks" {
     """)
 }
 
-// Very rarely, the adviser finds a chain for all five essentials but misses the chain for one.
 test "end doesn't warn of a doubt when it would bring victory" {
-  var stock = lean_stock(22413, essentials)
-  expect not adviser.endangered(stock).is_empty()
-  stock.add(4, :planks)
-  stock.add(8, :food)
-  expect adviser.endangered(stock).is_empty()
-
-  var game = settled(colony_in(:winter, stock, 4))
+  var game = settled(doubtful_winner()), after = doubtful_winner()
+  _ = after.end_season()
+  expect adviser.endangered(game.colony().stock).is_empty()
+  expect not adviser.endangered(after.stock).is_empty()
   expect game.reply("end").contains("VICTORY")
 }
 
