@@ -33,21 +33,28 @@ pub fn judge(stock: Stock, item: Item) -> Verdict {
   }
 }
 
-// This is asked after every job. A search is slowest when it fails, so unlike `judge`, it begins
-// with the one that may use the ship's tools.
-pub fn has_chain(stock: Stock, model: Model) -> Bool {
-  claim if judge(stock, :tool(model)) returns verdict {
+// Whether `judge` would show a chain. This is asked after every job and of every breakage, so it
+// only asks the planner, and takes a Reach that can serve for many items.
+//
+// The planner can miss a chain with the ship's tools that it finds without them, so this tries
+// both, as `judge` does. But a search is slowest when it fails, so this one begins with the ship's
+// tools.
+pub fn has_chain(reach: Reach, item: Item) -> Bool {
+  proved require identical(reach, Reach(reach.stock))
+
+  claim if judge(reach.stock, item) returns verdict {
     result == (verdict is :replaceable(_) | :within_reach(_))
   }
 
-  goals = [Item.tool(model)]
-  (find_chain(stock, Reach(stock), goals) else home_chain(stock, goals)) is not none
+  if reach.is_lost(item) { return false }
+  planner.propose(reach, [item]) is not none
+    or planner.propose(Reach(reach.stock.without_ship_tools()), [item]) is not none
 }
 
 // No essential has lost its chain, or its last hope of being made without melting.
 pub spec fn is_harmless(before: Stock, after: Stock) -> Bool {
   every model in essentials {
-    (has_chain(after, model) or not has_chain(before, model))
+    (has_chain(Reach(after), :tool(model)) or not has_chain(Reach(before), :tool(model)))
       and (Reach(before).is_lost_without_melting(:tool(model))
         or not Reach(after).is_lost_without_melting(:tool(model)))
   }
@@ -70,7 +77,9 @@ pub fn harm(before: Stock, after: Stock) -> Harm? {
   }
 
   for model in reverse essentials {
-    if not has_chain(after, model) and has_chain(before, model) { return :in_doubt(model) }
+    if not has_chain(later, :tool(model)) and has_chain(earlier, :tool(model)) {
+      return :in_doubt(model)
+    }
   }
 
   none
@@ -110,6 +119,8 @@ fn find_chain(stock: Stock, usable: Reach, goals: [Item]) -> Chain? {
   claim if result is some(chain) {
     chain.stocks[0] == stock and melts_nothing(chain) and every goal in goals { chain.makes(goal) }
   }
+
+  claim (result is none) == (planner.propose(usable, goals) is none)
 
   jobs = try planner.propose(usable, goals)
   if jobs.any(job => job.is_melting()) { panic("the planner's book has no melting") }

@@ -1,5 +1,5 @@
 // The settlers and their year: who is free to work, what they eat, and how their story ends.
-import ./adviser { is_renewal, judge }
+import ./adviser { has_chain, is_renewal, judge }
 import ./chain { Chain }
 import ./goods { Material, Model, essentials }
 import ./reach { Reach, no_chain_makes }
@@ -186,17 +186,31 @@ pub fn setback(before: Colony, after: Colony) -> Setback? {
   claim if result is some(:in_doubt(model)) {
     essentials.has(model)
       and after.fate() is none
-      and judge(before.stock, :tool(model)) is :replaceable(_) | :within_reach(_)
-      and judge(after.stock, :tool(model)) is :in_doubt
+      and if judge(before.stock, :tool(model)) returns earlier
+          and judge(after.stock, :tool(model)) returns later {
+            earlier is :replaceable(_) | :within_reach(_) and later is :in_doubt
+          }
+  }
+
+  // No new doubt is missed.
+  claim if result is none and before.fate() is none and after.fate() is none {
+    every model in essentials {
+      if judge(before.stock, :tool(model)) returns earlier
+          and judge(after.stock, :tool(model)) returns later {
+        earlier is :in_doubt or later is not :in_doubt
+      }
+    }
   }
 
   if before.fate() is some(:stranded(_)) { return none }
   match after.fate() {
     some(:stranded(model)) => :lost(model)
     some(:renewed(_) | :perished) => none
-    none => :in_doubt(try essentials.last_where(model => {
-      judge(before.stock, :tool(model)) is :replaceable(_) | :within_reach(_)
-        and judge(after.stock, :tool(model)) is :in_doubt
-    }))
+    none => {
+      (earlier, later) = (Reach(before.stock), Reach(after.stock))
+      :in_doubt(try essentials.last_where(model => {
+        not has_chain(later, :tool(model)) and has_chain(earlier, :tool(model))
+      }))
+    }
   }
 }

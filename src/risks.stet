@@ -1,6 +1,6 @@
 // What the colony is one breakage away from losing.
+import ./adviser { has_chain }
 import ./goods { Item, Material, items }
-import ./planner
 import ./reach { Reach, no_chain_makes }
 import ./stock { Stock, Tool, copies }
 
@@ -17,7 +17,7 @@ pub fn find(stock: Stock) -> List<Risk> {
 
   reach = Reach(stock)
   hopes = items.filter(item => not reach.is_lost(item))
-  plans = hopes.filter(item => has_plan(reach, item))
+  plans = items.filter(item => has_chain(reach, item))
 
   var risks = List<Risk>()
   for at, tool in stock.tools {
@@ -25,18 +25,11 @@ pub fn find(stock: Stock) -> List<Risk> {
 
     afterward = Reach(stock.without_tool(at))
     lost = hopes.filter(item => afterward.is_lost(item))
-    in_doubt = plans.filter(item => not lost.has(item) and not has_plan(afterward, item))
+    in_doubt = plans.filter(item => not lost.has(item) and not has_chain(afterward, item))
     if lost.size + in_doubt.size > 0 { risks.push(Risk { tool, lost, in_doubt, afterward }) }
   }
 
   risks.sorted_by(risk => risk.tool.left)
-}
-
-// The planner can miss a chain with the ship's tools that it finds without them. The adviser's
-// verdicts try both, so this has to as well.
-fn has_plan(reach: Reach, item: Item) -> Bool {
-  planner.propose(reach, [item]) is not none
-    or planner.propose(Reach(reach.stock.without_ship_tools()), [item]) is not none
 }
 
 // One copy of the tool has gone, and nothing else has changed.

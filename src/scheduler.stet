@@ -4,7 +4,7 @@ import ./adviser { has_chain, judge }
 import ./chain { Chain }
 import ./colony { Colony }
 import ./draft { Draft, search_effort }
-import ./goods { Item, Model, essentials }
+import ./goods { Item, essential_items, essentials }
 import ./reach { Reach }
 import ./recipes { Recipe }
 import ./schedule { Goal, Order, Schedule, carry_out, is_safe_stop }
@@ -62,7 +62,7 @@ type Search {
   colony: Colony,
   goal: Goal,
   book: List<Recipe>,
-  to_keep: List<Model>,  // the essentials that have a chain now
+  to_keep: List<Item>,  // the essentials that have a chain now
   effort_left: Int,
   winter_effort: Int = 0,  // for the next search for a way through the winter
   tried: Set<List<Order>> = Set(),
@@ -71,11 +71,12 @@ type Search {
 fn Search.new(colony: Colony, goal: Goal) -> Search {
   // Every job looks through all the tools, so a hoard of them makes each unit of effort slower.
   effort = max_effort / (1 + colony.stock.tools.size / 50)
+  reach = Reach(colony.stock)
   Search {
     colony,
     goal,
-    book: Reach(colony.stock).book(),
-    to_keep: essentials.filter(model => has_chain(colony.stock, model)),
+    book: reach.book(),
+    to_keep: essential_items.filter(item => has_chain(reach, item)),
     effort_left: effort,
     winter_effort: effort / 2,
   }
@@ -147,7 +148,8 @@ fn Search.rehearsal_effort(self, draft: Draft) -> Int {
 // Most unsafe drafts leave a new doubt or a deadly winter, which can be found without a rehearsal.
 fn Search.looks_safe(edit self, draft: Draft) -> Bool {
   if draft.is_victory() { return true }
-  @to_keep.all(model => has_chain(draft.colony.stock, model)) and @can_stop_at(draft.colony)
+  reach = Reach(draft.colony.stock)
+  @to_keep.all(item => has_chain(reach, item)) and @can_stop_at(draft.colony)
 }
 
 // By autumn it may be too late to provide for the winter, so she has to find a schedule that does.

@@ -1,5 +1,5 @@
 import ./colony { Season }
-import ./goods { Material, Wear }
+import ./goods { Material, Model, Wear }
 import ./hold { Cargo, Hold }
 import ./planet { Planet }
 import ./samples {
