@@ -51,40 +51,6 @@ pub fn has_chain(reach: Reach, item: Item) -> Bool {
     or planner.propose(Reach(reach.stock.without_ship_tools()), [item]) is not none
 }
 
-// No essential has lost its chain, or its last hope of being made without melting.
-pub spec fn is_harmless(before: Stock, after: Stock) -> Bool {
-  every model in essentials {
-    (has_chain(Reach(after), :tool(model)) or not has_chain(Reach(before), :tool(model)))
-      and (Reach(before).is_lost_without_melting(:tool(model))
-        or not Reach(after).is_lost_without_melting(:tool(model)))
-  }
-}
-
-// What a job has done to an essential, short of losing it.
-pub type Harm = needs_melting(Model) | in_doubt(Model)
-
-pub fn harm(before: Stock, after: Stock) -> Harm? {
-  proved require every model in essentials { not Reach(after).is_lost(:tool(model)) }
-
-  claim (result is none) == is_harmless(before, after)
-
-  (earlier, later) = (Reach(before), Reach(after))
-  for model in reverse essentials {
-    if later.is_lost_without_melting(:tool(model))
-        and not earlier.is_lost_without_melting(:tool(model)) {
-      return :needs_melting(model)
-    }
-  }
-
-  for model in reverse essentials {
-    if not has_chain(later, :tool(model)) and has_chain(earlier, :tool(model)) {
-      return :in_doubt(model)
-    }
-  }
-
-  none
-}
-
 // Returns the essentials that the adviser knows no way to make.
 pub fn endangered(stock: Stock) -> List<Item> {
   essential_items.filter(item => judge(stock, item) is :in_doubt | :lost)

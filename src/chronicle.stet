@@ -1,7 +1,7 @@
 // What the player is told about the colony: how it stands, what its workers did, and how it ends.
-import ./adviser { Harm }
-import ./colony { Colony, Fate, Refusal, Setback, Toll, has_earned, ration, roof_planks }
+import ./colony { Colony, Fate, Refusal, Toll, has_earned, ration, roof_planks }
 import ./goods { Material }
+import ./harm { Harm }
 import ./page { Page, counted, graded, listed, stars, tool_name }
 import ./recipes { Recipe }
 import ./stock { Lack, Stock, Tool, Use }
@@ -65,6 +65,7 @@ pub fn job(edit page: Page, recipe: Recipe, used: [Use]) {
 
 pub fn job_warning(harm: Harm) -> Text {
   news = match harm {
+    :lost(model) => "Now no new {model.title()} can ever be made!"
     :needs_melting(model) => "Now no new {model.title()} can be made without melting!"
     :in_doubt(model) => "Now the adviser sees no way to make a new {model.title()}."
   }
@@ -100,14 +101,15 @@ fn deaths(toll: Toll) -> Text? {
   if causes.is_empty() { none } else { listed(causes) }
 }
 
-// Returns none if nothing is at stake. No recipe takes food, so a setback is the roofs' doing.
-pub fn end_warning(toll: Toll, setback: Setback?) -> Text? {
+// Returns none if nothing is at stake. No recipe takes food, so any harm is the roofs' doing.
+pub fn end_warning(toll: Toll, harm: Harm?) -> Text? {
   var sentences = List<Text>()
   if deaths(toll) is some(dead) { sentences.push("Settlers would die: {dead}.") }
-  if setback is some(harm) {
-    outcome = match harm {
+  if harm is some(cost) {
+    outcome = match cost {
       :lost(model) => "no new {model.title()} could ever be made"
-      :in_doubt(model) => "the adviser would see no way to make a new {model.title()}"
+      :needs_melting(model) | :in_doubt(model) =>
+        "the adviser would see no way to make a new {model.title()}"
     }
 
     sentences.push("The roofs would take planks that you can't spare: {outcome}.")

@@ -1,7 +1,7 @@
 // The settlers and their year: who is free to work, what they eat, and how their story ends.
-import ./adviser { has_chain, is_renewal, judge }
+import ./adviser { is_renewal }
 import ./chain { Chain }
-import ./goods { Material, Model, essentials }
+import ./goods { Material, Model, essentials, forge_first }
 import ./reach { Reach, no_chain_makes }
 import ./recipes { Count, Recipe }
 import ./stock { Lack, Stock, Use, is_equipped, is_job }
@@ -164,53 +164,9 @@ pub fn Colony.fate(self) -> Fate? {
 
   if @settlers == 0 { return :perished }
   reach = Reach(@stock)
-  for model in reverse essentials {
+  for model in forge_first {
     if reach.is_lost(:tool(model)) { return :stranded(model) }
   }
 
   :renewed(try adviser.renewal(@stock))
-}
-
-// What a season's end would do to an essential.
-pub type Setback = lost(Model) | in_doubt(Model)
-
-// A colony that's stranded already has nothing more to lose, and a doubt doesn't matter to one
-// whose story is over.
-pub fn setback(before: Colony, after: Colony) -> Setback? {
-  // A loss is new, and is the very one that the defeat would name.
-  claim if result is some(:lost(model)) {
-    after.fate() == :stranded(model) and before.fate() is not some(:stranded(_))
-  }
-
-  // A doubt takes away a chain that the adviser had, in a game that goes on.
-  claim if result is some(:in_doubt(model)) {
-    essentials.has(model)
-      and after.fate() is none
-      and if judge(before.stock, :tool(model)) returns earlier
-          and judge(after.stock, :tool(model)) returns later {
-            earlier is :replaceable(_) | :within_reach(_) and later is :in_doubt
-          }
-  }
-
-  // No new doubt is missed.
-  claim if result is none and before.fate() is none and after.fate() is none {
-    every model in essentials {
-      if judge(before.stock, :tool(model)) returns earlier
-          and judge(after.stock, :tool(model)) returns later {
-        earlier is :in_doubt or later is not :in_doubt
-      }
-    }
-  }
-
-  if before.fate() is some(:stranded(_)) { return none }
-  match after.fate() {
-    some(:stranded(model)) => :lost(model)
-    some(:renewed(_) | :perished) => none
-    none => {
-      (earlier, later) = (Reach(before.stock), Reach(after.stock))
-      :in_doubt(try essentials.last_where(model => {
-        not has_chain(later, :tool(model)) and has_chain(earlier, :tool(model))
-      }))
-    }
-  }
 }

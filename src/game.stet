@@ -1,11 +1,12 @@
 // One game, which answers each line that the player types.
-import ./adviser { is_harmless }
+import ./adviser
 import ./briefing
 import ./chronicle
-import ./colony { Colony, Fate, has_earned, setback }
+import ./colony { Colony, Fate, has_earned }
 import ./commands { ColonyOrder, Command, Mistake, ShipOrder, Times }
 import ./counsel
 import ./goods { essentials }
+import ./harm { is_harmless }
 import ./hold { Hold }
 import ./page { Page }
 import ./planet { Planet }
@@ -257,14 +258,14 @@ fn Game.obey_ashore(edit self, edit page: Page, order: ColonyOrder) {
       @schedule = none
 
       fate = turn.colony.fate() else {
-        harm = adviser.harm(before, turn.colony.stock) else continue
+        harm = harm.short_of_loss(before, turn.colony.stock) else continue
         fail Rebuff { reason: chronicle.job_warning(harm) }
       }
 
       // Victory comes at once, but defeat waits for the season's end, so that it can be undone.
       if fate is :stranded(model) {
         if turn.began_stranded() { continue }
-        fail Rebuff { reason: "Now no new {model.title()} can ever be made! You can still 'undo'." }
+        fail Rebuff { reason: chronicle.job_warning(:lost(model)) }
       }
 
       return @finish(edit page, fate)
@@ -352,7 +353,8 @@ fn Turn.end(edit self, edit page: Page) {
 
   var colony = @colony
   toll = colony.end_season()
-  if not @is_warned and chronicle.end_warning(toll, setback(@colony, colony)) is some(reason) {
+  if not @is_warned
+      and chronicle.end_warning(toll, harm.of_season_end(@colony, colony)) is some(reason) {
     @is_warned = true
     fail Rebuff { reason }
   }

@@ -64,6 +64,12 @@ pub const essentials: List<Model> = [:iron_axe, :iron_spade, :iron_hammer, :iron
 // The essentials are the best tool of each kind.
 claim every model: Model { essentials.has(model) == (model.quality == 3) }
 
+// When several essentials are at stake at once, a warning or a defeat names the first of these. The
+// forge leads because the iron tools are all made at one.
+pub const forge_first: List<Model> = [:forge, :iron_saw, :iron_hammer, :iron_spade, :iron_axe]
+
+claim every model: Model { forge_first.has(model) == essentials.has(model) }
+
 pub fn Model.title(self) -> Text { @name.replace("_", " ") }
 
 // Anything that a recipe can make.

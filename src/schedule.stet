@@ -1,8 +1,8 @@
 // Safe orders, season by season. The only way to get a Schedule is to try its orders on a copy of
 // the colony.
-import ./adviser { harm, is_harmless }
-import ./colony { Colony, setback }
+import ./colony { Colony }
 import ./goods { Item, essentials }
+import ./harm { is_harmless }
 import ./reach { Reach }
 import ./recipes { Recipe }
 
@@ -40,7 +40,7 @@ pub type Schedule {
   // Each order is carried out, with nothing to warn of.
   claim every at, order in @orders { carry_out(@colonies[at], order) == @colonies[at + 1] }
   claim every at, order in @orders {
-    if order is :end { setback(@colonies[at], @colonies[at + 1]) is none }
+    if order is :end { harm.of_season_end(@colonies[at], @colonies[at + 1]) is none }
   }
 
   claim every at, order in @orders {
@@ -95,7 +95,7 @@ pub fn Schedule.rehearse(start: Colony, goal: Goal, orders: [Order]) -> Schedule
     if not Reach(before.stock).might_win_without_melting() { return none }
 
     after = try carry_out(before, order)
-    if order is :end and setback(before, after) is not none { return none }
+    if order is :end and harm.of_season_end(before, after) is not none { return none }
 
     colonies.push(after)
     done = orders[..at + 1]
@@ -103,9 +103,12 @@ pub fn Schedule.rehearse(start: Colony, goal: Goal, orders: [Order]) -> Schedule
       some(:renewed(_)) => return Schedule { goal: :victory, orders: done, colonies }
       some(:stranded(_) | :perished) => return none
       none => {
-        if order is :job(_) and harm(before.stock, after.stock) is not none { return none }
+        if order is :job(_) and harm.short_of_loss(before.stock, after.stock) is not none {
+          return none
+        }
+
         if is_complete(goal, done, after) {
-          if harm(start.stock, after.stock) is not none { return none }
+          if harm.short_of_loss(start.stock, after.stock) is not none { return none }
           return Schedule { goal, orders: done, colonies }
         }
       }

@@ -4,6 +4,7 @@ import ./samples {
   colony_in, doubtful_winner, equipped, gentle, harsh, made, shipped, stock_of, winning_stores,
   worn,
 }
+import ./adviser
 
 const timber = Goal.item(:material(:timber))
 const chop = Order.job(:chop)

@@ -1,0 +1,89 @@
+// What an order does to the essentials, which is what jobs and `end` warn of, and schedules avoid.
+import ./adviser { has_chain, judge }
+import ./colony { Colony }
+import ./goods { Model, essentials, forge_first }
+import ./reach { Reach }
+import ./stock { Stock }
+
+// What has newly become true of an essential, from the worst to the mildest.
+pub type Harm =
+  | lost(Model)           // No chain can ever make it.
+  | needs_melting(Model)  // Melting is its only hope.
+  | in_doubt(Model)       // The adviser had a chain for it, and now has none.
+
+// No essential has lost its chain, or its last hope of being made without melting.
+pub spec fn is_harmless(before: Stock, after: Stock) -> Bool {
+  every model in essentials {
+    (has_chain(Reach(after), :tool(model)) or not has_chain(Reach(before), :tool(model)))
+      and (Reach(before).is_lost_without_melting(:tool(model))
+        or not Reach(after).is_lost_without_melting(:tool(model)))
+  }
+}
+
+// The harm that a job, or a whole schedule, has done to a colony that has lost no essential.
+pub fn short_of_loss(before: Stock, after: Stock) -> Harm? {
+  proved require every model in essentials { not Reach(after).is_lost(:tool(model)) }
+
+  claim (result is none) == is_harmless(before, after)
+
+  (earlier, later) = (Reach(before), Reach(after))
+  for model in forge_first {
+    if later.is_lost_without_melting(:tool(model))
+        and not earlier.is_lost_without_melting(:tool(model)) {
+      return :needs_melting(model)
+    }
+  }
+
+  new_doubt(earlier, later)
+}
+
+// The harm that a season's end does. It doesn't tell melting as the only hope from any other doubt.
+// A colony that's stranded already has nothing more to lose, and a doubt doesn't matter to one
+// whose story is over.
+pub fn of_season_end(before: Colony, after: Colony) -> Harm? {
+  // A loss is new, and is the very one that the defeat would name.
+  claim if result is some(:lost(model)) {
+    after.fate() == :stranded(model) and before.fate() is not some(:stranded(_))
+  }
+
+  // A doubt takes away a chain that the adviser had, in a game that goes on.
+  claim if result is some(:in_doubt(model)) {
+    essentials.has(model)
+      and after.fate() is none
+      and if judge(before.stock, :tool(model)) returns earlier
+          and judge(after.stock, :tool(model)) returns later {
+            earlier is :replaceable(_) | :within_reach(_) and later is :in_doubt
+          }
+  }
+
+  // No new doubt is missed.
+  claim if result is none and before.fate() is none and after.fate() is none {
+    every model in essentials {
+      if judge(before.stock, :tool(model)) returns earlier
+          and judge(after.stock, :tool(model)) returns later {
+        earlier is :in_doubt or later is not :in_doubt
+      }
+    }
+  }
+
+  claim result is not some(:needs_melting(_))
+
+  if before.fate() is some(:stranded(_)) { return none }
+  match after.fate() {
+    some(:stranded(model)) => :lost(model)
+    some(:renewed(_) | :perished) => none
+    none => new_doubt(Reach(before.stock), Reach(after.stock))
+  }
+}
+
+fn new_doubt(earlier: Reach, later: Reach) -> Harm? {
+  proved require identical(earlier, Reach(earlier.stock)) and identical(later, Reach(later.stock))
+
+  for model in forge_first {
+    if not has_chain(later, :tool(model)) and has_chain(earlier, :tool(model)) {
+      return :in_doubt(model)
+    }
+  }
+
+  none
+}
