@@ -6,7 +6,7 @@ import ./colony { Colony, Fate, has_earned }
 import ./commands { ColonyOrder, Command, Mistake, ShipOrder, Times }
 import ./counsel
 import ./goods { essentials }
-import ./harm { is_harmless }
+import ./harm { Harm, is_harmless }
 import ./hold { Hold }
 import ./page { Page }
 import ./planet { Planet }
@@ -248,28 +248,7 @@ fn Game.obey_ashore(edit self, edit page: Page, order: ColonyOrder) {
 
   if edit @phase is not :settling(turn) { fail Rebuff { reason: land_first } }
   match order {
-    :work(recipe, times) => for _ in 0..times {
-      invariant old @phase is :settling(start)
-        and turn.began_stranded() == start.began_stranded()
-        and (turn.began_stranded() or is_harmless(start.colony.stock, turn.colony.stock))
-
-      before = copy turn.colony.stock
-      turn.work(edit page, recipe)
-      @schedule = none
-
-      fate = turn.colony.fate() else {
-        harm = harm.short_of_loss(before, turn.colony.stock) else continue
-        fail Rebuff { reason: chronicle.job_warning(harm) }
-      }
-
-      // Victory comes at once, but defeat waits for the season's end, so that it can be undone.
-      if fate is :stranded(model) {
-        if turn.began_stranded() { continue }
-        fail Rebuff { reason: chronicle.job_warning(:lost(model)) }
-      }
-
-      return @finish(edit page, fate)
-    }
+    :work(recipe, times) => @work(edit page, recipe, times)
     :jobs if turn.colony.free_workers() == 0 => page.say(chronicle.nobody_free)
     :jobs =>
       briefing.recipe_table(edit page, Recipe.all.filter(recipe => turn.colony.can_work(recipe)))
@@ -284,6 +263,38 @@ fn Game.obey_ashore(edit self, edit page: Page, order: ColonyOrder) {
     }
   }
 }
+
+// Does a job up to this many times. One that's refused, that warns or that wins is the last.
+fn Game.work(edit self, edit page: Page, recipe: Recipe, times: Times) {
+  proved require @phase is :settling(_)
+
+  for _ in 0..times {
+    invariant old @phase is :settling(start)
+      and @phase is :settling(turn)
+      and turn.began_stranded() == start.began_stranded()
+      and (turn.began_stranded() or is_harmless(start.colony.stock, turn.colony.stock))
+
+    @work_once(edit page, recipe)
+    if @is_over() { return }
+  }
+}
+
+fn Game.work_once(edit self, edit page: Page, recipe: Recipe) {
+  if edit @phase is not :settling(turn) { panic("jobs are only done ashore") }
+  before = copy turn.colony.stock
+  turn.work(edit page, recipe)
+  @schedule = none
+
+  // Victory comes at once, but defeat waits for the season's end, so that the job can be undone.
+  match turn.colony.fate() {
+    none => if harm.short_of_loss(before, turn.colony.stock) is some(harm) { warn_of(harm) }
+    some(:stranded(model)) => if not turn.began_stranded() { warn_of(:lost(model)) }
+    some(fate) => @finish(edit page, fate)
+  }
+}
+
+// The job stays done, but its order and its line stop.
+fn warn_of(harm: Harm) { fail Rebuff { reason: chronicle.job_warning(harm) } }
 
 fn Game.finish(edit self, edit page: Page, fate: Fate) {
   proved require @phase is :settling(turn) and has_earned(turn.colony, fate)
