@@ -18,17 +18,18 @@ import ./scheduler
 type Phase = packing(Hold) | settling(Turn) | over
 
 // A season in progress. `past` holds the colony as it was before each of the season's jobs.
-type Turn { colony: Colony, past: List<Colony> = [], is_warned: Bool = false }
+// `is_warned_of_end` says that the player has been told what `end` would cost.
+type Turn { colony: Colony, past: List<Colony> = [], is_warned_of_end: Bool = false }
   // A warning only stands while the colony is the one that it was given for.
   claim every method {
-    if @is_warned { identical(@colony, old @colony) }
+    if @is_warned_of_end { identical(@colony, old @colony) }
   }
 
-// `is_warned` says that the player has been told not to land with the hold as it is. `schedule` is
-// what's left of the last one that was shown.
+// `is_warned_of_landing` says that the player has been told not to land with the hold as it is.
+// `schedule` is what's left of the last one that was shown.
 pub type Game {
   phase: Phase,
-  is_warned: Bool = false,
+  is_warned_of_landing: Bool = false,
   schedule: Schedule? = none,
   rows_followed: Size = 0,
 }
@@ -111,7 +112,7 @@ fn Game.obey(edit self, edit page: Page, command: Command) {
 
 fn Game.offer_schedule(edit self, edit page: Page, goal: Goal) {
   // Asking changes nothing but the schedule: not the colony, and not a warning.
-  claim identical(@phase, old @phase) and @is_warned == old @is_warned
+  claim identical(@phase, old @phase) and @is_warned_of_landing == old @is_warned_of_landing
   claim if fails { identical(self, old self) }
 
   colony = @colony()
@@ -192,48 +193,44 @@ fn Game.colony(self) -> Colony {
 
 fn Game.obey_aboard(edit self, edit page: Page, order: ShipOrder) {
   if edit @phase is not :packing(hold) { fail Rebuff { reason: "The ship has landed for good." } }
-  if order is not :land { @is_warned = false }
-  match order {
-    :pack(cargo, times) => {
-      var trial = copy hold
-      for _ in 0..times {
-        if not trial.pack(cargo) { fail Rebuff { reason: "That won't fit in the hold." } }
-      }
+  if order is not :land { @is_warned_of_landing = false }
+  hold = match order {
+    :pack(cargo, times) => all_or_none(copy hold, times, (edit trial) => trial.pack(cargo))
+      else fail Rebuff { reason: "That won't fit in the hold." }
+    :unpack(cargo, times) => all_or_none(copy hold, times, (edit trial) => trial.unpack(cargo))
+      else fail Rebuff { reason: "There isn't that much aboard." }
+    :suggest => Hold.suggested(hold.planet)
+    :land => return @land(edit page)
+  }
 
-      hold = trial
-      @schedule = none
-      briefing.packing_list(edit page, hold)
-    }
-    :unpack(cargo, times) => {
-      var trial = copy hold
-      for _ in 0..times {
-        if not trial.unpack(cargo) { fail Rebuff { reason: "There isn't that much aboard." } }
-      }
+  @schedule = none
+  briefing.packing_list(edit page, hold)
+}
 
-      hold = trial
-      @schedule = none
-      briefing.packing_list(edit page, hold)
-    }
-    :suggest => {
-      hold = Hold.suggested(hold.planet)
-      @schedule = none
-      briefing.packing_list(edit page, hold)
-    }
-    :land => {
-      colony = hold.land()
-      if not adviser.endangered(colony.stock).is_empty() and not @is_warned {
-        @is_warned = true
-        fail Rebuff {
-          reason: "The adviser sees no way to win with this cargo. Try 'advise' or 'suggest', or type 'land' again to go anyway.",
-        }
-      }
+// Returns the hold after this many steps, or none if one of them can't be done.
+fn all_or_none(take hold: Hold, times: Times, step: fn(edit Hold) -> Bool) -> Hold? {
+  for _ in 0..times {
+    if not step(edit hold) { return none }
+  }
 
-      page.say("The ship settles into the grass, and its engines tick as they cool.")
-      @phase = :settling(Turn { colony })
-      @look(edit page)
-      page.say("Try 'jobs', 'advise' or 'plan forge'. Type a job's name to do it.")
+  hold
+}
+
+fn Game.land(edit self, edit page: Page) {
+  proved require @phase is :packing(_)
+
+  colony = @colony()
+  if not adviser.endangered(colony.stock).is_empty() and not @is_warned_of_landing {
+    @is_warned_of_landing = true
+    fail Rebuff {
+      reason: "The adviser sees no way to win with this cargo. Try 'advise' or 'suggest', or type 'land' again to go anyway.",
     }
   }
+
+  page.say("The ship settles into the grass, and its engines tick as they cool.")
+  @phase = :settling(Turn { colony })
+  @look(edit page)
+  page.say("Try 'jobs', 'advise' or 'plan forge'. Type a job's name to do it.")
 }
 
 fn Game.obey_ashore(edit self, edit page: Page, order: ColonyOrder) {
@@ -325,7 +322,7 @@ fn Turn.work(edit self, edit page: Page, recipe: Recipe) {
   }
 
   @past.push(before)
-  @is_warned = false
+  @is_warned_of_end = false
   chronicle.job(edit page, recipe, used)
 }
 
@@ -334,7 +331,7 @@ fn Turn.began_stranded(self) -> Bool { (@past.first() else @colony).fate() is so
 
 fn Turn.undo(edit self, edit page: Page) {
   @colony = @past.pop() else fail Rebuff { reason: "No job has been done this season." }
-  @is_warned = false
+  @is_warned_of_end = false
   page.say("The last job is taken back.")
 }
 
@@ -342,13 +339,13 @@ fn Turn.undo(edit self, edit page: Page) {
 // twice.
 fn Turn.end(edit self, edit page: Page) {
   // Without a warning, nobody dies, and the only defeat is one that was already due.
-  claim if not old @is_warned { @colony.settlers >= old @colony.settlers }
-  claim if not old @is_warned and @colony.fate() is some(:stranded(_)) {
+  claim if not old @is_warned_of_end { @colony.settlers >= old @colony.settlers }
+  claim if not old @is_warned_of_end and @colony.fate() is some(:stranded(_)) {
     (old @colony).fate() is some(:stranded(_))
   }
 
   // Nor does the game go on with a new doubt.
-  claim if not old @is_warned and (old @colony).fate() is none and @colony.fate() is none {
+  claim if not old @is_warned_of_end and (old @colony).fate() is none and @colony.fate() is none {
     every model in essentials {
       if adviser.judge(old @colony.stock, :tool(model)) returns before
           and adviser.judge(@colony.stock, :tool(model)) returns after {
@@ -359,14 +356,14 @@ fn Turn.end(edit self, edit page: Page) {
 
   // A warning changes nothing else, and the next `end` goes through.
   claim if fails {
-    not old @is_warned and identical(self, Turn { ..old self, is_warned: true })
+    not old @is_warned_of_end and identical(self, Turn { ..old self, is_warned_of_end: true })
   }
 
   var colony = @colony
   toll = colony.end_season()
-  if not @is_warned
+  if not @is_warned_of_end
       and chronicle.end_warning(toll, harm.of_season_end(@colony, colony)) is some(reason) {
-    @is_warned = true
+    @is_warned_of_end = true
     fail Rebuff { reason }
   }
 
