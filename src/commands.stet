@@ -2,7 +2,7 @@
 import ./goods { Item, Kind, essentials, items }
 import ./hold { Cargo }
 import ./recipes { Recipe }
-import ./schedule { Goal }
+import ./schedule { Request }
 
 pub type Times = Int where it >= 1
 
@@ -12,7 +12,7 @@ pub type Command =
   | recipes
   | advise
   | plan(Item)
-  | schedule(Goal)
+  | schedule(Request)
   | follow(Times)
   | quit
   | aboard(ShipOrder)

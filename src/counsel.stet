@@ -130,6 +130,7 @@ pub fn show_chain(edit page: Page, chain: Chain) {
 
 pub fn show_schedule(edit page: Page, schedule: Schedule) {
   proved require is_safe_stop(schedule.outcome())
+  proved require schedule.goal is not :spring
 
   dated = List.filled_by(schedule.orders.size, at => {
     (chronicle.date(schedule.colonies[at]), schedule.orders[at])
@@ -137,7 +138,8 @@ pub fn show_schedule(edit page: Page, schedule: Schedule) {
 
   rows = dated.group_by(((date, _)) => date)
   jobs = schedule.orders.count(order => order is :job(_))
-  page.say("{schedule.goal.title()}: {jobs.with_noun("job")} in {rows.size.with_noun("season")}.")
+  heading = if schedule.goal is :item(item) { item.title() } else { "victory" }
+  page.say("{heading}: {jobs.with_noun("job")} in {rows.size.with_noun("season")}.")
   for date, row in rows {
     page.comma_rows(as_typed(row.map(((_, order)) => order)), "{date}:")
   }

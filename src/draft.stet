@@ -80,8 +80,15 @@ fn Draft.has_made(self, goal: Goal) -> Bool { @orders.any(order => order.makes(g
 
 // Only a thaw can give idle workers something new to do.
 fn Draft.is_stuck(self) -> Bool {
-  if @goal is :spring { return false }
-  @colony.free_workers() > 0 and @colony.season() != :winter and not @has_made(@goal)
+  @colony.free_workers() > 0 and @colony.season() != :winter and @needs_more_work()
+}
+
+fn Draft.needs_more_work(self) -> Bool {
+  match @goal {
+    :item(_) => not @has_made(@goal)
+    :victory => true  // A draft stops as soon as it wins.
+    :spring => false  // It comes to any colony that does its chores.
+  }
 }
 
 // The adviser doesn't have to search unless the colony has each essential, and might remake it.

@@ -12,7 +12,7 @@ import ./page { Page }
 import ./planet { Planet }
 import ./reach { Reach }
 import ./recipes { Recipe }
-import ./schedule { Goal, Schedule }
+import ./schedule { Request, Schedule }
 import ./scheduler
 
 type Phase = packing(Hold) | settling(Turn) | over
@@ -110,7 +110,7 @@ fn Game.obey(edit self, edit page: Page, command: Command) {
   }
 }
 
-fn Game.offer_schedule(edit self, edit page: Page, goal: Goal) {
+fn Game.offer_schedule(edit self, edit page: Page, goal: Request) {
   // Asking changes nothing but the schedule: not the colony, and not a warning.
   claim identical(@phase, old @phase) and @is_warned_of_landing == old @is_warned_of_landing
   claim if fails { identical(self, old self) }

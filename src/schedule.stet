@@ -6,16 +6,12 @@ import ./harm { is_harmless }
 import ./reach { Reach }
 import ./recipes { Recipe }
 
-// The player can't ask for `spring`, which is the adviser's own test that a winter can be seen out.
+// `spring` is the goal of a sequel: the orders, never shown, that prove that the winter after a
+// schedule can be seen out.
 pub type Goal = item(Item) | victory | spring
 
-pub fn Goal.title(self) -> Text {
-  match self {
-    :item(item) => item.title()
-    :victory => "victory"
-    :spring => "spring"
-  }
-}
+// A goal that the player can ask for, and so one that can head a schedule.
+pub type Request = Goal where it is not :spring
 
 pub type Order = job(Recipe) | end
 
@@ -72,6 +68,7 @@ pub type Schedule {
 // colony that has to melt a tool, either.
 pub fn Schedule.rehearse(start: Colony, goal: Goal, orders: [Order]) -> Schedule? {
   claim if result is some(schedule) { schedule.colonies[0] == start }
+  claim if result is some(schedule) { schedule.goal == goal or schedule.goal is :victory }
   claim if result is some(schedule) and goal is :spring { schedule.sees_winter_out() }
 
   // One that doesn't win makes what was asked for, and sees out its season, and autumn's winter.

@@ -19,9 +19,7 @@ const batch_size = 60
 const max_batches = 200
 
 pub fn find(colony: Colony, goal: Goal) -> Schedule? {
-  claim if result is some(schedule) {
-    schedule.colonies[0] == colony and is_safe_stop(schedule.outcome())
-  }
+  claim if result is some(schedule) { is_answer(schedule, colony, goal) }
 
   if not Reach(colony.stock).might_win_without_melting() { return none }
 
@@ -55,6 +53,8 @@ fn earliest_orders(take colony: Colony, chain: Chain) -> List<Order> {
     orders.push(:job(step.recipe))
   }
 
+  // One `end` closes the last job's season, and if that's autumn, a second has to see the winter
+  // out. The rehearsal leaves off whatever the schedule doesn't need.
   orders + [:end, :end]
 }
 
@@ -95,8 +95,9 @@ fn Search.run(edit self) -> Schedule? {
   none
 }
 
-spec fn is_answer(schedule: Schedule, colony: Colony, goal: Goal) -> Bool {
+pub spec fn is_answer(schedule: Schedule, colony: Colony, goal: Goal) -> Bool {
   schedule.colonies[0] == colony
+    and (schedule.goal == goal or schedule.goal is :victory)
     and is_safe_stop(schedule.outcome())
     and (goal is not :spring or schedule.sees_winter_out())
 }
