@@ -2,18 +2,13 @@
 // trusts a draft, which only counts once it has been rehearsed as a Schedule.
 import ./adviser { renewal }
 import ./colony { Colony, ration, roof_planks }
+import ./effort
 import ./goods { Item, Material, essentials }
 import ./planner { is_crudest_for }
 import ./reach { Reach }
 import ./recipes { Need, Recipe }
 import ./schedule { Goal, Order, carry_out, is_complete }
 import ./tactics { Care, Tactics }
-
-// Effort stands in for time, so that every machine gives the same answer. Its unit is one look at a
-// recipe. A search for a chain is charged as if it found none, which is when it's slowest.
-const order_effort = 4
-const reach_effort = 30
-pub const search_effort = 10_000
 
 // No project takes nearly this many, so a draft that has tried more is going in circles.
 const max_project_jobs = 500
@@ -53,7 +48,7 @@ pub fn Draft.play(edit self, max_effort: Int) -> Bool {
     while not @do_chores() { @rewind(past.pop() else return false) }
 
     @give(:end)
-    @effort += reach_effort
+    @effort += effort.per_reach
     if not Reach(@colony.stock).might_win_without_melting() { return false }
     if is_complete(@goal, @orders, @colony) { return true }
   }
@@ -67,7 +62,7 @@ pub fn Draft.is_victory(self) -> Bool { @orders.last() != :end }
 fn Draft.give(edit self, order: Order) {
   @colony = carry_out(@colony, order) else panic("each order has been prepared for")
   @orders.push(order)
-  @effort += order_effort
+  @effort += effort.per_order
 }
 
 // Goes back to an earlier point in this season.
@@ -94,10 +89,10 @@ fn Draft.needs_more_work(self) -> Bool {
 // The adviser doesn't have to search unless the colony has each essential, and might remake it.
 fn Draft.has_won(edit self) -> Bool {
   if not essentials.all(model => @colony.stock.has(:tool(model))) { return false }
-  @effort += reach_effort
+  @effort += effort.per_reach
   if not Reach(@colony.stock.without_ship_tools()).might_win_without_melting() { return false }
 
-  @effort += search_effort
+  @effort += effort.per_chain_search
   renewal(@colony.stock) is not none
 }
 
@@ -141,7 +136,7 @@ fn Draft.job_toward(edit self, recipes: [Recipe]) -> Recipe? {
   for recipe in recipes {
     if @pending.has(recipe) or @colony.is_frozen_for(recipe) { continue }
 
-    @effort += 1
+    @effort += effort.per_recipe
     @pending.push(recipe)
 
     // Tools come before materials, since making a tool might use the materials up.

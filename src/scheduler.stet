@@ -3,16 +3,13 @@
 import ./adviser { has_chain, judge }
 import ./chain { Chain }
 import ./colony { Colony }
-import ./draft { Draft, search_effort }
+import ./draft { Draft }
+import ./effort { Budget }
 import ./goods { Item, essential_items, essentials }
 import ./reach { Reach }
 import ./recipes { Recipe }
 import ./schedule { Goal, Order, Schedule, carry_out, is_safe_stop }
 import ./tactics { Tactics }
-
-// This takes about a quarter of a second, and a reply has to come within two. The searches for a
-// way through the winter can add up to as much again.
-const max_effort = 1_500_000
 
 // The shortest draft of a batch is tried first, so that a schedule has few needless jobs.
 const batch_size = 60
@@ -63,22 +60,18 @@ type Search {
   goal: Goal,
   book: List<Recipe>,
   to_keep: List<Item>,  // the essentials that have a chain now
-  effort_left: Int,
-  winter_effort: Int = 0,  // for the next search for a way through the winter
+  budget: Budget,
   tried: Set<List<Order>> = Set(),
 }
 
 fn Search.new(colony: Colony, goal: Goal) -> Search {
-  // Every job looks through all the tools, so a hoard of them makes each unit of effort slower.
-  effort = max_effort / (1 + colony.stock.tools.size / 50)
   reach = Reach(colony.stock)
   Search {
     colony,
     goal,
     book: reach.book(),
     to_keep: essential_items.filter(item => has_chain(reach, item)),
-    effort_left: effort,
-    winter_effort: effort / 2,
+    budget: Budget(colony.stock),
   }
 }
 
@@ -89,7 +82,7 @@ fn Search.run(edit self) -> Schedule? {
   for batch in 0..max_batches {
     drafts = @draft_batch(batch)
     if @first_safe(drafts) is some(schedule) { return schedule }
-    if @effort_left <= 0 { break }
+    if @budget.is_spent() { break }
   }
 
   none
@@ -108,10 +101,10 @@ fn Search.draft_batch(edit self, batch: Size) -> List<Draft> {
   var finished = List<Draft>()
   for seed in batch * batch_size..(batch + 1) * batch_size {
     var draft = Draft(@colony, @goal, @book, Tactics.draw(u64(seed), @goal, @book))
-    is_finished = draft.play(@effort_left)
-    @effort_left -= draft.effort
+    is_finished = draft.play(@budget.left)
+    @budget.spend(draft.effort)
     if is_finished { finished.push(draft) }
-    if @effort_left <= 0 { break }
+    if @budget.is_spent() { break }
   }
 
   finished.sorted_by(draft => (draft.is_victory(), draft.colony.age, draft.orders.size))
@@ -130,20 +123,15 @@ fn Search.first_safe(edit self, drafts: [Draft]) -> Schedule? {
         return schedule
       }
 
-      @effort_left -= @rehearsal_effort(draft)
+      (seasons, doubts) = (draft.colony.age - @colony.age, essentials.size - @to_keep.size)
+      @budget.spend(effort.of_rehearsal(seasons, draft.orders.size, doubts))
     }
 
-    @effort_left -= search_effort
-    if @effort_left <= 0 { break }
+    @budget.spend(effort.per_chain_search)
+    if @budget.is_spent() { break }
   }
 
   none
-}
-
-// A rehearsal judges the essentials after each order, which is slow for those that are in doubt.
-fn Search.rehearsal_effort(self, draft: Draft) -> Int {
-  (seasons, doubts) = (draft.colony.age - @colony.age, essentials.size - @to_keep.size)
-  (seasons * essentials.size + draft.orders.size * doubts) * search_effort
 }
 
 // Most unsafe drafts leave a new doubt or a deadly winter, which can be found without a rehearsal.
@@ -165,12 +153,11 @@ fn Search.can_stop_at(edit self, colony: Colony) -> Bool {
     goal: :spring,
     book: copy @book,
     to_keep: copy @to_keep,
-    effort_left: @winter_effort,
+    budget: @budget.for_winter(),
   }
 
   if sequel.run() is not none { return true }
 
-  // The schedules that she'd most like to show come first, so they get the longest searches.
-  @winter_effort = max(@winter_effort / 2, search_effort)
+  @budget.charge_failed_winter()
   false
 }
