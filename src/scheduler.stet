@@ -1,5 +1,8 @@
 // Finds a schedule for a goal: plan's chain if that's safe, and otherwise one of many drafts. It
 // can miss a schedule that exists, if that one is very tight.
+//
+// One that stops as autumn begins also needs a sequel, which is a schedule from there to spring. A
+// second search of the same kind looks for that.
 import ./adviser { has_chain, judge }
 import ./chain { Chain }
 import ./colony { Colony }
@@ -21,7 +24,7 @@ pub fn find(colony: Colony, goal: Goal) -> Schedule? {
   if not Reach(colony.stock).might_win_without_melting() { return none }
 
   var search = Search(colony, goal)
-  if by_plan(colony, goal) is some(schedule) and search.can_stop_at(schedule.outcome()) {
+  if by_plan(colony, goal) is some(schedule) and search.try_stopping_at(schedule.outcome()) {
     return schedule
   }
 
@@ -59,7 +62,7 @@ type Search {
   colony: Colony,
   goal: Goal,
   book: List<Recipe>,
-  to_keep: List<Item>,  // the essentials that have a chain now
+  to_keep: List<Item>,  // the essentials that had a chain when the player asked
   budget: Budget,
   tried: Set<List<Order>> = Set(),
 }
@@ -72,6 +75,18 @@ fn Search.new(colony: Colony, goal: Goal) -> Search {
     book: reach.book(),
     to_keep: essential_items.filter(item => has_chain(reach, item)),
     budget: Budget(colony.stock),
+  }
+}
+
+// A search for a way from this autumn to spring. It goes by the same book as this one, and has to
+// keep the same chains.
+fn Search.for_sequel(self, autumn: Colony) -> Search {
+  Search {
+    colony: autumn,
+    goal: :spring,
+    book: @book,
+    to_keep: @to_keep,
+    budget: @budget.for_winter(),
   }
 }
 
@@ -117,15 +132,7 @@ fn Search.first_safe(edit self, drafts: [Draft]) -> Schedule? {
   for draft in drafts {
     if not @tried.add(draft.orders) { continue }
 
-    if @looks_safe(draft) {
-      if Schedule.rehearse(@colony, @goal, draft.orders) is some(schedule)
-          and @can_stop_at(schedule.outcome()) {
-        return schedule
-      }
-
-      (seasons, doubts) = (draft.colony.age - @colony.age, essentials.size - @to_keep.size)
-      @budget.spend(effort.of_rehearsal(seasons, draft.orders.size, doubts))
-    }
+    if @vet(draft) is some(schedule) { return schedule }
 
     @budget.spend(effort.per_chain_search)
     if @budget.is_spent() { break }
@@ -134,30 +141,40 @@ fn Search.first_safe(edit self, drafts: [Draft]) -> Schedule? {
   none
 }
 
-// Most unsafe drafts leave a new doubt or a deadly winter, which can be found without a rehearsal.
-fn Search.looks_safe(edit self, draft: Draft) -> Bool {
-  if draft.is_victory() { return true }
-  reach = Reach(draft.colony.stock)
-  @to_keep.all(item => has_chain(reach, item)) and @can_stop_at(draft.colony)
+// Returns the draft as a schedule, if it's safe.
+fn Search.vet(edit self, draft: Draft) -> Schedule? {
+  claim @colony == old @colony and @goal == old @goal
+  claim if result is some(schedule) { is_answer(schedule, @colony, @goal) }
+
+  // Most unsafe drafts leave a new doubt or a deadly winter. Both show where the draft stops, so
+  // they're looked for before any effort goes on a rehearsal.
+  if not draft.is_victory() {
+    reach = Reach(draft.colony.stock)
+    if not @to_keep.all(item => has_chain(reach, item)) { return none }
+    if not @try_stopping_at(draft.colony) { return none }
+  }
+
+  schedule = Schedule.rehearse(@colony, @goal, draft.orders) else {
+    (seasons, doubts) = (draft.colony.age - @colony.age, essentials.size - @to_keep.size)
+    @budget.spend(effort.of_rehearsal(seasons, draft.orders.size, doubts))
+    return none
+  }
+
+  stops_as_checked = not draft.is_victory() and schedule.outcome() == draft.colony
+  if schedule.goal is :victory or stops_as_checked { return schedule }
+  panic("a rehearsal wins, or stops where its draft did")
 }
 
-// By autumn it may be too late to provide for the winter, so she has to find a schedule that does.
-fn Search.can_stop_at(edit self, colony: Colony) -> Bool {
+// Returns whether a schedule may leave the colony like this. By autumn it may be too late to
+// provide for the winter, so there she searches for a sequel, and pays if she finds none.
+fn Search.try_stopping_at(edit self, colony: Colony) -> Bool {
   claim @colony == old @colony and @goal == old @goal
   claim if result { is_safe_stop(colony) }
 
   if colony.season() != :autumn or colony.fate() is some(:renewed(_)) { return true }
 
-  var sequel = Search {
-    colony,
-    goal: :spring,
-    book: copy @book,
-    to_keep: copy @to_keep,
-    budget: @budget.for_winter(),
-  }
-
+  var sequel = @for_sequel(colony)
   if sequel.run() is not none { return true }
-
   @budget.charge_failed_winter()
   false
 }
