@@ -6,7 +6,6 @@ import ./colony { Colony }
 import ./goods { Item, essentials }
 import ./page { Page, counted, graded, listed, tool_name }
 import ./reach { Reach }
-import ./recipes { Recipe }
 import ./risks { Risk }
 import ./schedule { Order, Schedule, is_safe_stop }
 import ./stock { Stock }
@@ -43,19 +42,19 @@ fn summary(verdict: Verdict) -> Text {
 
 fn explain(edit page: Page, stock: Stock, risk: Risk) {
   page.say("If the {at_stake(risk)} broke now,")
-  if risk.lost is [first, ..] {
-    page.comma_rows(titles(risk.lost), "  you could never make:")
-    why_lost(edit page, risk.afterward, first, leads: Reach(stock).open)
-  }
 
-  if not risk.in_doubt.is_empty() {
-    page.comma_rows(titles(risk.in_doubt), "  she would know no way to make:")
-  }
-
-  if risk.lost.is_empty() {
-    first =
-      risk.in_doubt.first_where(item => risk.afterward.is_lost_without_melting(item)) else return
-    why_lost(edit page, risk.afterward, first, leads: Reach(stock).advisable)
+  // A paragraph gives one reason at most, just below the list that has its item. A plain doubt has
+  // none to give.
+  subject = risk.lost.first()
+    else risk.in_doubt.first_where(item => risk.afterward.is_melting_only_hope(item))
+  for (label, listed_items) in [
+    ("  you could never make:", risk.lost[..]),
+    ("  she would know no way to make:", risk.in_doubt[..]),
+  ] {
+    if not listed_items.is_empty() { page.comma_rows(titles(listed_items), label) }
+    if subject is some(item) and listed_items.has(item) {
+      say_why(edit page, risk.afterward, item, before_breakage: Reach(stock))
+    }
   }
 }
 
@@ -63,8 +62,9 @@ fn at_stake(risk: Risk) -> Text { "{tool_name(risk.tool)} ({risk.tool.left} left
 
 fn titles(items: [Item]) -> List<Text> { items.map(item => item.title()) }
 
-pub fn why_lost(edit page: Page, reach: Reach, item: Item, leads: [Recipe] = []) {
-  links = reach.trace(item, leads).map(obstacle => {
+// Says why an item is lost, or why melting is its only hope.
+pub fn say_why(edit page: Page, reach: Reach, item: Item, before_breakage: read Reach? = none) {
+  links = reach.trace(item, before_breakage).map(obstacle => {
     missing = match obstacle.lack {
       :site(resource) => resource.description
       :scrap(model) => "an {model.title()}"
@@ -105,7 +105,7 @@ pub fn plan(edit page: Page, colony: Colony, item: Item) {
       }
     }
     :in_doubt => {}
-    :lost => why_lost(edit page, Reach(colony.stock), item)
+    :lost => say_why(edit page, Reach(colony.stock), item)
   }
 }
 

@@ -2,6 +2,7 @@ import ./goods { Kind, items }
 import ./optimist { only_by_melting }
 import ./planet { Planet }
 import ./reader { printed_jobs, unwrapped }
+import ./recipes { Recipe }
 import ./samples { Sample, gentle, harsh, hilly, lean_stock, made, shipped, stock_of, worn }
 import ./stock { Tool }
 
@@ -125,7 +126,7 @@ test "she names melting only to say why a breakage would lose what nothing else 
     paragraphs = advice_paragraphs(stock)
     for at, risk in risks.find(stock) {
       if paragraphs[at + 1].contains("'melt") {
-        expect Reach(stock).is_lost_without_melting(risk.lost[0])
+        expect Reach(stock).is_melting_only_hope(risk.lost[0])
       }
     }
   }

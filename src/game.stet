@@ -305,7 +305,7 @@ fn Game.finish(edit self, edit page: Page, fate: Fate) {
     }
     :stranded(model) => {
       page.say("The adviser closes her ledger. The {model.title()} is lost.")
-      counsel.why_lost(edit page, Reach(colony.stock), :tool(model))
+      counsel.say_why(edit page, Reach(colony.stock), :tool(model))
     }
     :perished => {}
   }

@@ -15,8 +15,8 @@ pub type Harm =
 pub spec fn is_harmless(before: Stock, after: Stock) -> Bool {
   every model in essentials {
     (has_chain(Reach(after), :tool(model)) or not has_chain(Reach(before), :tool(model)))
-      and (Reach(before).is_lost_without_melting(:tool(model))
-        or not Reach(after).is_lost_without_melting(:tool(model)))
+      and (Reach(after).might_make_without_melting(:tool(model))
+        or not Reach(before).might_make_without_melting(:tool(model)))
   }
 }
 
@@ -28,8 +28,8 @@ pub fn short_of_loss(before: Stock, after: Stock) -> Harm? {
 
   (earlier, later) = (Reach(before), Reach(after))
   for model in forge_first {
-    if later.is_lost_without_melting(:tool(model))
-        and not earlier.is_lost_without_melting(:tool(model)) {
+    if later.is_melting_only_hope(:tool(model))
+        and earlier.might_make_without_melting(:tool(model)) {
       return :needs_melting(model)
     }
   }

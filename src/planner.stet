@@ -13,7 +13,7 @@ type Thrift = Int where 0 <= it <= 2
 
 // Thrift makes for longer chains, so it's a last resort.
 pub fn propose(reach: Reach, goals: [Item]) -> List<Recipe>? {
-  if goals.any(goal => reach.is_lost_without_melting(goal)) { return none }
+  if not goals.all(goal => reach.might_make_without_melting(goal)) { return none }
 
   search(reach, goals, 0) else search(reach, goals, 1) else search(reach, goals, 2)
 }

@@ -66,13 +66,19 @@ fn might_have(stock: Stock, open: [Recipe], model: Model) -> Bool {
 // choice, so she leaves out melting, and all that only melting would lead to.
 pub fn Reach.book(self) -> List<Recipe> { Recipe.all.filter(recipe => @advisable.has(recipe)) }
 
-pub fn Reach.is_lost_without_melting(self, item: Item) -> Bool {
-  not @advisable.any(recipe => recipe.item() == item)
+// Whether this is neither lost, nor has melting as its only hope.
+pub fn Reach.might_make_without_melting(self, item: Item) -> Bool {
+  @advisable.any(recipe => recipe.item() == item)
+}
+
+// Whether this isn't lost, but would be if melting didn't exist.
+pub fn Reach.is_melting_only_hope(self, item: Item) -> Bool {
+  not @might_make_without_melting(item) and not @is_lost(item)
 }
 
 // Whether no essential is lost, or has melting as its only hope.
 pub fn Reach.might_win_without_melting(self) -> Bool {
-  essentials.all(model => not @is_lost_without_melting(:tool(model)))
+  essentials.all(model => @might_make_without_melting(:tool(model)))
 }
 
 // Whether the colony can never make any more of this, even by melting its tools.
@@ -97,20 +103,24 @@ pub spec fn no_chain_makes(stock: Stock, item: Item) -> Bool {
   }
 }
 
-// One link in the story of a loss: the recipe can never have this.
+// One link in the reason why an item is lost, or has melting as its only hope. The recipe can never
+// have this, or in the second case, not without melting.
 pub data Obstacle { recipe: Recipe, lack: Lack }
 
-// Follows a lost item back through what it needs, until the trail goes in a circle or comes to
+// Follows such an item back through what it needs, until the trail goes in a circle or comes to
 // something that the planet doesn't offer. It's empty if the item itself has no recipe here.
 //
-// Where there's a choice of recipes, it takes the first of `leads`. So if those are what was open
-// before a breakage, the trail leads back to the tool that broke.
+// A loss has to be explained in spite of melting, so its trail goes by all the recipes. An item
+// whose only hope is melting is traced as if melting didn't exist, both now and before a breakage.
 //
-// An item whose only hope is melting is traced as if melting didn't exist.
-pub fn Reach.trace(self, item: Item, leads: [Recipe] = []) -> List<Obstacle> {
-  require @is_lost_without_melting(item)
+// Where there's a choice of recipes, it takes the first that might have run before the breakage, if
+// there was one. So the trail leads back to the tool that broke.
+pub fn Reach.trace(self, item: Item, before_breakage: read Reach? = none) -> List<Obstacle> {
+  require not @might_make_without_melting(item)
 
-  open = if @is_lost(item) { @open } else { @advisable }
+  with_melting = @is_lost(item)
+  open = @recipes(with_melting)
+  leads = if before_breakage is some(earlier) { earlier.recipes(with_melting) } else { [] }
   book = leads + @stock.planet.recipes()
   var trail = List<Obstacle>(), makers = book.filter(recipe => recipe.item() == item)
   while makers is [recipe, ..] and not trail.any(earlier => earlier.recipe == recipe) {
@@ -121,6 +131,10 @@ pub fn Reach.trace(self, item: Item, leads: [Recipe] = []) -> List<Obstacle> {
   }
 
   trail
+}
+
+fn Reach.recipes(self, with_melting: Bool) -> [Recipe] {
+  if with_melting { @open } else { @advisable }
 }
 
 fn lasting_lack(stock: Stock, open: [Recipe], recipe: Recipe) -> Lack? {

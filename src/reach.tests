@@ -1,5 +1,5 @@
 import ./goods { items }
-import ./optimist { beyond_making }
+import ./optimist { beyond_making, only_by_melting }
 import ./samples { Sample, gentle, harsh, lean_stock, made, shipped, stock_of }
 
 fn lost_items(stock: Stock) -> List<Text> {
@@ -45,4 +45,16 @@ test "whatever isn't lost could be made, if jobs used nothing up" {
     start = lean_stock(seed)
     expect lost_items(start) == beyond_making(start, Recipe.all).map(item => item.title())
   }
+}
+
+test "melting is an item's only hope just where the plain model says so" {
+  var hopes = 0
+  for seed in 0..300 {
+    reach = Reach(lean_stock(seed))
+    found = items.filter(item => reach.is_melting_only_hope(item))
+    expect found == only_by_melting(reach.stock)
+    hopes += found.size
+  }
+
+  expect hopes > 0
 }

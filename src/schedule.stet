@@ -52,7 +52,7 @@ pub type Schedule {
   // needed.
   claim every at in 0..@orders.size {
     every model in essentials {
-      not Reach(@colonies[at].stock).is_lost_without_melting(:tool(model))
+      Reach(@colonies[at].stock).might_make_without_melting(:tool(model))
     }
   }
 
