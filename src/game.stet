@@ -166,7 +166,7 @@ fn Game.obey_first(edit self, edit page: Page, schedule: Schedule) {
   }
 
   match schedule.orders[0] {
-    :job(recipe) => @obey_ashore(edit page, :work(recipe, 1))
+    :job(recipe) => @work_once(edit page, recipe)
     :end => @obey_ashore(edit page, :end)
   }
 }
@@ -264,6 +264,10 @@ fn Game.obey_ashore(edit self, edit page: Page, order: ColonyOrder) {
 // Does a job up to this many times. One that's refused, that warns or that wins is the last.
 fn Game.work(edit self, edit page: Page, recipe: Recipe, times: Times) {
   proved require @phase is :settling(_)
+
+  claim if succeeds and old @phase is :settling(start) and not start.began_stranded() {
+    @phase is not :settling(later) or is_harmless(start.colony.stock, later.colony.stock)
+  }
 
   for _ in 0..times {
     invariant old @phase is :settling(start)
