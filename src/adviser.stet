@@ -46,9 +46,9 @@ pub fn has_chain(reach: Reach, item: Item) -> Bool {
     result == (verdict is :replaceable(_) | :within_reach(_))
   }
 
+  if planner.propose(reach, [item]) is not none { return true }
   if reach.is_lost(item) { return false }
-  planner.propose(reach, [item]) is not none
-    or planner.propose(Reach(reach.stock.without_ship_tools()), [item]) is not none
+  planner.propose(Reach(reach.stock.without_ship_tools()), [item]) is not none
 }
 
 // Returns the essentials that the adviser knows no way to make.

@@ -34,7 +34,14 @@ pub fn short_of_loss(before: Stock, after: Stock) -> Harm? {
     }
   }
 
-  new_doubt(earlier, later)
+  // A job seldom costs a chain, so one search of the later stock usually settles each of these.
+  for model in forge_first {
+    if not has_chain(later, :tool(model)) and has_chain(earlier, :tool(model)) {
+      return :in_doubt(model)
+    }
+  }
+
+  none
 }
 
 // The harm that a season's end does. It doesn't tell melting as the only hope from any other doubt.
@@ -72,18 +79,12 @@ pub fn of_season_end(before: Colony, after: Colony) -> Harm? {
   match after.fate() {
     some(:stranded(model)) => :lost(model)
     some(:renewed(_) | :perished) => none
-    none => new_doubt(Reach(before.stock), Reach(after.stock))
-  }
-}
-
-fn new_doubt(earlier: Reach, later: Reach) -> Harm? {
-  proved require identical(earlier, Reach(earlier.stock)) and identical(later, Reach(later.stock))
-
-  for model in forge_first {
-    if not has_chain(later, :tool(model)) and has_chain(earlier, :tool(model)) {
-      return :in_doubt(model)
+    none => {
+      // The earlier stock comes first, so that an old doubt takes only one slow, failing search.
+      (earlier, later) = (Reach(before.stock), Reach(after.stock))
+      :in_doubt(try forge_first.first_where(model => {
+        has_chain(earlier, :tool(model)) and not has_chain(later, :tool(model))
+      }))
     }
   }
-
-  none
 }

@@ -30,6 +30,8 @@ fn open_up(stock: Stock, take open: List<Recipe>, recipes: [Recipe]) -> List<Rec
     if might_run(stock, result, recipe) { result.has(recipe) }
   }
 
+  claim every recipe in old open { result.has(recipe) }
+
   var waiting = recipes.filter(recipe => stock.planet.allows(recipe) and not open.has(recipe))
   loop {
     invariant every recipe in recipes {

@@ -17,7 +17,7 @@ pub fn find(stock: Stock) -> List<Risk> {
 
   reach = Reach(stock)
   hopes = items.filter(item => not reach.is_lost(item))
-  plans = items.filter(item => has_chain(reach, item))
+  plans = hopes.filter(item => has_chain(reach, item))
 
   var risks = List<Risk>()
   for at, tool in stock.tools {
