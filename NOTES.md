@@ -29,62 +29,48 @@ None.
     until I win.
 
 ## Other rules
-- Workers choose their own tools: the ship's last, and otherwise the crudest that will do, and then
-  the most worn. One tool has to take all of a job's wear, and finishes the job that breaks it.
-- What only melting could make is "in doubt", and not "lost". So it brings no defeat, even if
-  there are too few tools to melt. Melting is an item's "only hope" if it isn't lost, but would be
-  if melting didn't exist.
-- A job warns if it newly leaves melting as an essential's only hope, or else if it puts in doubt
-  one that the adviser had a chain for. It names the first that's newly so of forge, iron saw, iron
-  hammer, iron spade and iron axe. It says neither if it wins, or if an essential is lost afterward.
-- The adviser names a melting job only to say why a breakage would lose something that only melting
-  could make.
-- A paragraph of `advise` that has no loss ends with a `Why:` for the first item in it whose only
-  hope would be melting, if there is one. She traces that as if melting didn't exist.
-- A `Why:` adds the job's wear just where I have a tool of that kind that's good enough but too
-  worn. In `advise`, the tool that's supposed broken doesn't count.
-- Each settler does one job a season, and what it makes can be used at once.
-- Each settler eats 2 food a season, and takes a plank at the end of each winter. Half of those who
-  go without die, rounded up. A winter that kills nobody adds a settler, if there are at least two.
-- The ship's tools make nothing replaceable. The adviser shows a chain that leans on them, but calls
-  its goal only "within reach". Materials from the ship count like any others.
-- The colony has to have what it replaces, so it builds its first forge before it can win.
-- A chain counts every material and all the wear of its own jobs. It needn't feed or house anyone.
-- In winter, `plan` ends a chain that has farming in it by saying that it has to wait for spring.
-- Victory takes one chain that remakes all five essentials, and comes as soon as the adviser finds
-  it. Her search has a budget, so on rare occasions she misses one, and the game goes on.
-- Defeat comes at a season's end, when everyone is dead or an essential is judged lost. One that's
-  only in doubt never ends the game. `quit` is the way to concede.
-- `undo` takes back this season's jobs, one at a time. It can't take back a landing or a season.
-- A landing that looks hopeless has to be typed twice. So does an `end` that would kill someone, or
-  whose roofs would leave an essential lost, or put in doubt one that the adviser has a chain for.
-- `end` gives one warning, with the deaths before the roofs. It names the essential that the defeat
-  would name, or else the first newly in doubt of forge, iron saw, iron hammer, iron spade and iron
-  axe. It says nothing of the roofs if an essential is lost already, or if the `end` would win.
-- A warning changes nothing in the colony, and stops its line. `end` asks afresh after a job or an
-  `undo` is carried out, but not after looking, advice or a refused order.
+README.md gives the rest, and explains the terms.
+
+### Jobs and commands
+- One tool has to take all of a job's wear, and finishes the job that breaks it.
 - An order for several jobs does as many as it can, but `pack` and `unpack` do all or none. A line
-  stops at its first command that fails. An order and its line also stop after a job that warns,
-  as any does that leaves an essential lost, unless one was lost before the landing.
-- "One breakage from being lost" supposes that the tool breaks now, with its remaining wear unused.
+  stops at its first command that fails or warns.
+- `undo` can't take back a landing or a season.
 - A planet has one source each of bricks, fuel, bellows and ore, and a third of them have no copper.
-- No job or `end` in a schedule has anything to warn of. A landing can still warn.
-- An item's schedule stops after the `end` of the season that first makes one, or after winter's if
-  that's autumn. It leaves no essential lost, and none in doubt that had a chain when I asked.
-  Nor does it leave melting as an essential's only hope.
-- She shows one that stops as autumn begins only if she has found further orders that see the winter
-  out or win first, and that are as safe as a schedule's own. She doesn't show those, and may miss
-  tight ones. Failing that, she shows another schedule, or none.
-- A schedule that wins on its way stops at the winning order, and is headed `victory`. Where she has
-  a choice, she prefers one that just makes the item.
-- If `plan`'s chain meets those rules, with its jobs in order and each as early as possible, that's
-  the schedule. The same colony always gets the same one, in whatever order it was packed.
-- `schedule` gives `plan`'s reply for a lost item. When an essential is lost, or melting is its only
-  hope, she finds no safe schedule for anything else, even victory. Both replies stop the line.
-- A schedule is dropped when it's finished, or when a job, `undo`, `end`, `pack`, `unpack` or
-  `suggest` of my own is carried out, even in part or to no effect. Nothing else drops it, but the
-  next one that's shown takes its place.
+
+### Warnings
+- When several essentials are at stake, a warning or a defeat names the first that's newly so of
+  forge, iron saw, iron hammer, iron spade and iron axe.
+- A job gives one warning at most: of a loss, or else of melting newly being the only hope, or else
+  of a new doubt. The job stays done, and the rest of its order is dropped. It gives none if it
+  wins, or if an essential was lost before the landing. Otherwise every job that leaves one lost
+  warns of that.
+- `end` gives one warning, with the deaths before the roofs. Of the roofs, it names the essential
+  that the defeat would name, or else one that the adviser has a chain for and would put in doubt.
+  It says nothing of them if an essential is lost already, or if the `end` would win. It changes
+  nothing in the colony, and asks afresh after a job or an `undo` is carried out, but not after
+  looking, advice or a refused order.
+- `land` asks afresh after any `pack`, `unpack` or `suggest`, even one that doesn't fit the hold.
+
+### Advice
+- Materials from the ship count like any others in what's replaceable.
+- A paragraph of `advise` that has no loss ends with a `Why:` for the first item in it whose only
+  hope would be melting, if there is one. She traces that as if melting didn't exist. She names a
+  melting job only to say why a breakage would lose something that only melting could make.
+- A `Why:` in `advise` doesn't count the tool that's supposed broken as one that's too worn.
+
+### Schedules
+- Wherever a schedule stops, melting isn't an essential's only hope, and none is in doubt that had a
+  chain when I asked. If that's as autumn begins, the further orders that she has found are as safe
+  as a schedule's own. Failing that, she shows another schedule, or none.
+- If `plan`'s chain is a safe schedule, with its jobs in order and each as early as possible, that's
+  the one. Where she has a choice, she prefers one that just makes the item to one that wins. The
+  same colony always gets the same one.
+- `schedule` gives `plan`'s reply for a lost item. That stops the line, as finding none does.
+- A schedule that's shown in orbit doesn't keep the landing from warning.
+- A command of my own drops a schedule when it's carried out, even in part or to no effect. Nothing
+  drops it but those that README.md lists, finishing it, or the next one that's shown.
 - `follow` takes its count as a job does, and prints no prompt between rows. Running out of rows
   doesn't stop its line. In orbit it says to land first, with or without a schedule.
-- A victory says how many rows I've followed in the whole game, if any, even when the winning order
-  was my own. Rows that I typed myself don't count, and a defeat says nothing of them.
+- A victory counts the rows that I've followed in the whole game, even when the winning order was my
+  own. Rows that I typed myself don't count, and a defeat says nothing of them.

@@ -1,5 +1,5 @@
-// A plain model of a colony, written from NOTES.md. It shares only the tables of recipes and tools
-// with the game.
+// A plain model of a colony, written from README.md and NOTES.md. It shares only the tables of
+// recipes and tools with the game.
 import ./goods { Material }
 import ./planet { Planet }
 import ./recipes { Recipe }
